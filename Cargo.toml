@@ -1,0 +1,13 @@
+[package]
+name = "glue"
+edition = "2024"
+
+# This lets cargo and your editor find the glue. stet builds each module's file, whichever is named here.
+[lib]
+path = "src/older.rs"
+
+[workspace]
+
+# files: old_stability
+[dependencies]
+old_stability = { path = "old_stability" }

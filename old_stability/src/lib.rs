@@ -1,0 +1,3 @@
+//! The older stability module. Lengths are in metres, with y to starboard and z up from the keel.
+
+pub mod strips;

@@ -1,0 +1,37 @@
+// These tests call the real Rust code, in its sandbox.
+import ./hull { Point }
+
+fn float_box(volume: F64, heel: F64, strips: StripCount = 100) -> Floating {
+  StripHull.cut([Section.box(40.0, 10.0, 5.0)], strips).float(volume, heel)
+    else panic("the box sank")
+}
+
+test "an upright box floats at its volume over its plan area" {
+  floating = float_box(1000.0, 0.0)
+  expect floating.waterline.is_near(2.5, 1e-9)
+  expect floating.buoyancy.y.is_near(0.0, 1e-9) and floating.buoyancy.z.is_near(1.25, 1e-9)
+}
+
+test "n strips miss one part in n squared of a box's waterplane inertia" {
+  strips: StripCount = each(2, 10, 100)
+  exact = 40.0 * 10.0.powi(3) / 12.0
+  expected = exact * (1.0 - 1.0 / F64(strips * strips))
+  expect float_box(1000.0, 0.0, strips).waterplane_inertia.is_near(expected, 1e-6)
+}
+
+test "a heeled box's buoyancy moves to the low side" {
+  // Half full at 45 degrees, it has a 2.5 by 5 m rectangle and a 5 by 5 m triangle under water.
+  floating = float_box(1000.0, 45.0)
+  expect floating.buoyancy.y.is_near((3.75 + 5.0 / 6.0) / 2.0, 0.001)
+  expect floating.buoyancy.z.is_near((2.5 + 5.0 / 3.0) / 2.0, 0.001)
+}
+
+test "a V-shaped section's buoyancy is two thirds of the way up to the water" {
+  vee = Section.mirrored(10.0, [Point { y: 0.0, z: 0.0 }, Point { y: 4.0, z: 4.0 }])
+  floating = StripHull.cut([vee], 400).float(90.0, 0.0) else panic("it sank")
+  expect floating.waterline.is_near(3.0, 0.001) and floating.buoyancy.z.is_near(2.0, 0.001)
+}
+
+test "a hull that holds too little doesn't float" {
+  expect StripHull.cut([Section.box(40.0, 10.0, 5.0)], 100).float(2000.1, 0.0) is none
+}
