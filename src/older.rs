@@ -3,8 +3,16 @@
 // stet writes this module, which has the types of older.stet.
 mod stet;
 
-use old_stability::strips;
+use old_stability::{strips, tanks};
 use stet::*;
+
+pub fn tank_contents(ship: &str, tank: &str, sounding_mm: i64) -> Option<Contents> {
+    tanks::contents(ship, tank, sounding_mm).map(|found| Contents {
+        volume: found.volume,
+        centre: Point { y: found.centre_y, z: found.centre_z },
+        surface_inertia: found.surface_inertia,
+    })
+}
 
 pub struct StripHull(strips::Hull);
 

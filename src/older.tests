@@ -1,5 +1,4 @@
 // These tests call the real Rust code, in its sandbox.
-import ./hull { Point }
 
 fn float_box(volume: F64, heel: F64, strips: StripCount = 100) -> Floating {
   StripHull.cut([Section.box(40.0, 10.0, 5.0)], strips).float(volume, heel)
@@ -34,4 +33,30 @@ test "a V-shaped section's buoyancy is two thirds of the way up to the water" {
 
 test "a hull that holds too little doesn't float" {
   expect StripHull.cut([Section.box(40.0, 10.0, 5.0)], 100).float(2000.1, 0.0) is none
+}
+
+fn coaster_tank(tank: Str, sounding_mm: Int) -> Contents {
+  Older.tank_contents("coaster", tank, sounding_mm) else panic("it was refused")
+}
+
+test "a table is read on a straight line between its rows" {
+  expect Older.tank_contents("barge", "ballast", 1250)
+    == Contents { volume: 75.0, centre: Point { y: 0.0, z: 0.625 }, surface_inertia: 125.0 }
+}
+
+test "a port tank mirrors the starboard one" {
+  starboard = coaster_tank("fuel-starboard", 1234)
+  expect starboard.centre.y > 0.0
+  expect coaster_tank("fuel-port", 1234)
+    == Contents { ..starboard, centre: Point { y: -starboard.centre.y, z: starboard.centre.z } }
+}
+
+test "a tank has a free surface right up to empty and full" {
+  expect coaster_tank("fresh-water", each(0, 2000)).surface_inertia == 0.0
+  expect coaster_tank("fresh-water", each(1, 1999)).surface_inertia == 54.0
+}
+
+test "there's no reading outside a table, or without one" {
+  expect Older.tank_contents("barge", "ballast", each(-1, 2001, Int.max_value())) is none
+  expect Older.tank_contents("barge", "fore-peak", 0) is none
 }
