@@ -1,0 +1,77 @@
+// Asks the Rust module what a tank holds. Nothing can be proved about that code, so its answer is
+// checked here, and a Reading can't be made without the check.
+import ./older { Contents, Older }
+import ./ships { Metres, Ship, Span, Tank }
+
+pub type Reading {
+  pub readonly tank: Tank,
+  pub readonly sounding: Metres,
+  pub readonly contents: Contents,
+}
+  claim 0 <= @sounding <= @tank.depth
+  claim fault_in(@contents, @tank, @sounding) is none
+  // No tank takes weight off the ship, and no free surface steadies her or goes uncounted.
+  claim @contents.volume >= 0.0 and @contents.surface_inertia >= 0.0
+  claim if 0 < @sounding < @tank.depth { @contents.surface_inertia > 0.0 }
+
+pub data OutsideTable { tank: Text, sounding: Metres, depth: Metres }
+pub data WrongAnswer { tank: Text, fault: Fault }
+
+pub table Fault | description: Str {
+  no_answer     | "has no entry for a sounding that's within the tank"
+  volume        | "gives an impossible volume"
+  centre        | "gives an impossible centre of gravity"
+  surface       | "gives an impossible free surface"
+}
+
+pub fn Reading.take_at(ship: Ship, tank: Tank, sounding: Metres) -> Reading {
+  claim (fails OutsideTable) == (sounding < 0 or sounding > tank.depth)
+  claim if succeeds { result.sounding == sounding and identical(result.tank, tank) }
+
+  if not (0 <= sounding <= tank.depth) {
+    fail OutsideTable { tank: tank.name, sounding, depth: tank.depth }
+  }
+
+  contents = Older.tank_contents(ship.name, tank.name, sounding.units)
+    else fail WrongAnswer { tank: tank.name, fault: :no_answer }
+  if fault_in(contents, tank, sounding) is some(fault) {
+    fail WrongAnswer { tank: tank.name, fault }
+  }
+
+  Reading { tank, sounding, contents }
+}
+
+// The tables are written to three places.
+const table_rounding = 0.001
+
+// This is false for a NaN.
+fn is_between(value: F64, one: F64, other: F64) -> Bool {
+  min(one, other) - table_rounding <= value <= max(one, other) + table_rounding
+}
+
+// Each figure has to lie between those of two boxes: one as broad as the tank's bottom, and one as
+// broad as its top.
+fn fault_in(contents: Contents, tank: Tank, sounding: Metres) -> Fault? {
+  Contents { volume, centre, surface_inertia } = contents
+  level = F64(sounding)
+  side_area = tank.length * level
+  volume_fits =
+    is_between(volume, side_area * tank.bottom.breadth(), side_area * tank.top.breadth())
+  if not (volume >= 0.0 and volume_fits) { return :volume }
+
+  // The centre is halfway up in a box, and two thirds of the way up in a V.
+  highest = if tank.bottom == tank.top { level / 2.0 } else { level * 2.0 / 3.0 }
+  if not is_between(centre.z - tank.floor, level / 2.0, highest) { return :centre }
+  if not is_between(centre.y, tank.bottom.middle(), tank.top.middle()) { return :centre }
+
+  surface_fits = if 0 < sounding < tank.depth {
+    surface_inertia > 0.0
+      and is_between(surface_inertia, inertia(tank, tank.bottom), inertia(tank, tank.top))
+  } else {
+    surface_inertia == 0.0
+  }
+
+  if surface_fits { none } else { :surface }
+}
+
+fn inertia(tank: Tank, surface: Span) -> F64 { tank.length * surface.breadth().powi(3) / 12.0 }
