@@ -1,0 +1,73 @@
+import ./clipping
+import ./ships { Ship }
+
+fn curve_of(ship: Ship, volume: F64, height: F64, offset: F64 = 0.0) -> Curve {
+  sections = ship.sections()
+  trace(
+    Weight { volume, gravity: Point { y: offset, z: height } },
+    angle => clipping.float(sections, volume, angle) else panic("she sank"),
+  )
+}
+
+fn landmarks_of(curve: Curve) -> Landmarks { curve.landmarks else panic("she capsized") }
+
+// Traces a made-up curve, by putting the centre of buoyancy where it gives the wanted lever.
+fn landmarks_for(lever: fn(F64) -> F64) -> Landmarks {
+  weight = Weight { volume: 1.0, gravity: Point { y: 0.0, z: 0.0 } }
+  landmarks_of(trace(weight, angle => {
+    buoyancy = Heel(angle).to_ship(Point { y: lever(angle), z: 0.0 })
+    Floating { waterline: 1.0, buoyancy, waterplane_inertia: 1.0 }
+  }))
+}
+
+fn is_just_below(found: F64, exact: F64) -> Bool { exact - 0.003 <= found <= exact }
+
+test "the area is the same as Simpson's rule gives from the levers" {
+  curve = curve_of(:coaster, each(600.0, 1500.0, 2500.0), 3.8, offset: 0.1)
+  var sum = 0.0
+  for angle in 10..70 by 2 {
+    sum += curve.lever(angle) + 4.0 * curve.lever(angle + 1) + curve.lever(angle + 2)
+  }
+
+  expect curve.area(10, 70).is_near((sum / 3.0).to_radians(), 1e-5)
+}
+
+test "a load that's off centre lists her the same way on either side" {
+  // While her sides are walls, tan(list) * (GM + BM * tan(list)^2 / 2) is the offset.
+  gm = 1.25 + 10.0 / 3.0 - 3.0
+  offset = 0.1 * (gm + 10.0 / 3.0 * 0.01 / 2.0)
+  curve = curve_of(:barge, 1000.0, 3.0, each(offset, -offset))
+  expect curve.lever(0).is_near(-offset, 1e-10)
+  expect is_just_below(0.1.atan().to_degrees(), landmarks_of(curve).list)
+}
+
+test "with a negative GM she lolls" {
+  // The tangent of the loll is the square root of -2 GM / BM.
+  curve = curve_of(:barge, 1000.0, 1.25 + 10.0 / 3.0 + 0.15)
+  expect curve.gm.is_near(-0.15, 1e-10)
+  expect is_just_below(0.3.atan().to_degrees(), landmarks_of(curve).list)
+}
+
+test "with no lever at any angle she capsizes" {
+  expect curve_of(:barge, 1000.0, 7.0).landmarks is none
+}
+
+test "a peak between whole degrees is found, and never placed late" {
+  exact = each(0.4, 24.5, 24.9999, 25.0, 25.0001, 79.7)
+  landmarks = landmarks_for(angle => 1.0 - ((angle - exact) / 100.0).powi(2))
+  expect exact - 0.005 <= landmarks.peak_angle <= exact
+  expect landmarks.max_lever.is_near(1.0, 1e-9) and landmarks.vanishing_angle == 80.0
+}
+
+test "of two humps, the higher counts even if whole degrees make it look lower" {
+  landmarks = landmarks_for(angle => {
+    max(1.001 - ((angle - 20.5) / 10.0).powi(2), 1.0 - ((angle - 35.0) / 10.0).powi(2))
+  })
+
+  expect is_just_below(landmarks.peak_angle, 20.5)
+}
+
+test "a lever that's lost only between two whole degrees still vanishes there" {
+  landmarks = landmarks_for(angle => (angle - 40.3) * (angle - 40.6) / 1000.0)
+  expect is_just_below(landmarks.vanishing_angle, 40.3)
+}
