@@ -1,0 +1,119 @@
+// Judges a righting curve against the mate's own limits, so that no rounding can help a load.
+import ./curve { Curve, Degrees }
+
+// Limits are read exactly, and are compared with figures of the same type.
+pub type Figure = Decimal(4)
+
+pub type Measure =
+  | draft
+  | list
+  | gm
+  | gz(Degrees)
+  | max_gz
+  | peak_angle
+  | vanishing_angle
+  | area(Degrees, Degrees)
+
+// More draft or list is worse, and more of anything else is better.
+pub fn Measure.is_ceiling(self) -> Bool { self is :draft | :list }
+
+pub data Limit { measure: Measure, bound: Figure }
+
+// Says that a value is on the safe side of a limit, by `margin` ten-thousandths or more.
+pub spec fn clears(value: F64, limit: Limit, margin: F64) -> Bool {
+  if limit.measure is :draft | :list {
+    value * 10_000.0 <= F64(limit.bound.units) - margin
+  } else {
+    value * 10_000.0 >= F64(limit.bound.units) + margin
+  }
+}
+
+// Says that a figure, read as it's printed, keeps to a limit.
+pub spec fn keeps_to(figure: Figure, limit: Limit) -> Bool {
+  if limit.measure is :draft | :list { figure <= limit.bound } else { figure >= limit.bound }
+}
+
+pub type Finding {
+  pub readonly limit: Limit,
+  pub readonly value: F64?,      // as it was computed, or none if she sinks or capsizes
+  pub readonly figure: Figure?,  // rounded against the load, to be judged and printed
+  pub readonly is_met: Bool,
+}
+  // **No pass through rounding.** The unrounded value clears the limit by half a millionth.
+  claim if @is_met { @value is some(value) and clears(value, @limit, 0.005) }
+  // The report never shows a good figure for a limit that's missed, or a bad one for one that's
+  // met.
+  claim @is_met == (@figure is some(figure) and keeps_to(figure, @limit))
+
+pub fn Finding.new(limit: Limit, value: F64?) -> Finding {
+  // The ranges of a cargo's position keep every measure well inside this.
+  require if value is some(known) { known.abs() <= 1000.0 }
+
+  claim result.limit == limit and identical(result.value, value)
+
+  // Caution costs a load no more than two millionths.
+  claim if value is some(known) and clears(known, limit, 0.02) { result.is_met }
+
+  known = value else return Finding { limit, value, figure: none, is_met: false }
+  is_ceiling = limit.measure.is_ceiling()
+  figure = if is_ceiling { -round_down(-known) } else { round_down(known) }
+  is_met = if is_ceiling { figure <= limit.bound } else { figure >= limit.bound }
+  Finding { limit, value, figure, is_met }
+}
+
+// First takes off a millionth, since the value has the rounding of floating point in it. Tests
+// find that to be at least a thousand times smaller.
+fn round_down(value: F64) -> Figure {
+  require value.abs() <= 1000.0
+
+  Figure.units((value * 10_000.0 - 0.01).floor().to_int() else panic("it's in range"))
+}
+
+// `righting` is none if she sinks.
+pub fn judge(limits: [Limit], righting: Curve?) -> List<Finding> {
+  // No limit is skipped.
+  claim result.size == limits.size and every i in 0..limits.size { result[i].limit == limits[i] }
+
+  // A ship that sinks or capsizes meets none.
+  claim if righting?.landmarks is none {
+    every finding in result { not finding.is_met }
+  }
+
+  limits.map(limit => Finding(limit, value_of(limit.measure, righting)))
+}
+
+fn value_of(measure: Measure, afloat: Curve?) -> F64? {
+  righting = try afloat
+  landmarks = try righting.landmarks
+  match measure {
+    :draft => righting.draft
+    :list => landmarks.list
+    :gm => righting.gm
+    :gz(angle) => righting.lever(angle)
+    :max_gz => landmarks.max_lever
+    :peak_angle => landmarks.peak_angle
+    :vanishing_angle => landmarks.vanishing_angle
+    :area(from, to) => righting.area(from, to)
+  }
+}
+
+pub type Verdict = pass | miss | only_clipping_passes | only_strips_pass
+
+pub fn verdict(by_clipping: [Finding], by_strips: [Finding]) -> Verdict {
+  spec clipping_passes = every finding in by_clipping { finding.is_met }
+  spec strips_pass = every finding in by_strips { finding.is_met }
+  claim (result == :pass) == (clipping_passes and strips_pass)
+
+  // **If the methods disagree, I'm told** which of them passed the load.
+  claim (result == :only_clipping_passes) == (clipping_passes and not strips_pass)
+  claim (result == :only_strips_pass) == (strips_pass and not clipping_passes)
+
+  combine(by_clipping.all(finding => finding.is_met), by_strips.all(finding => finding.is_met))
+}
+
+table combine(clipping_passes: Bool, strips_pass: Bool) -> Verdict {
+  true  | true  => :pass
+  true  | false => :only_clipping_passes
+  false | true  => :only_strips_pass
+  false | false => :miss
+}
