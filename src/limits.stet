@@ -17,7 +17,27 @@ pub type Measure =
 // More draft or list is worse, and more of anything else is better.
 pub fn Measure.is_ceiling(self) -> Bool { self is :draft | :list }
 
+// The measure as a plan spells it.
+pub fn Measure.words(self) -> Text {
+  match self {
+    :draft => "draft"
+    :list => "list"
+    :gm => "gm"
+    :gz(angle) => "gz {angle}"
+    :max_gz => "max-gz"
+    :peak_angle => "peak-angle"
+    :vanishing_angle => "vanishing-angle"
+    :area(from, to) => "area {from} {to}"
+  }
+}
+
+pub fn Measure.sign(self) -> Str {
+  if @is_ceiling() { "<=" } else { ">=" }
+}
+
 pub data Limit { measure: Measure, bound: Figure }
+
+pub fn Limit.words(self) -> Text { "{@measure.words()} {@measure.sign()} {@bound}" }
 
 // Says that a value is on the safe side of a limit, by `margin` ten-thousandths or more.
 pub spec fn clears(value: F64, limit: Limit, margin: F64) -> Bool {

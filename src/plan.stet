@@ -1,0 +1,137 @@
+// Reads a loading plan, which has one statement on each line. README.md describes them.
+import ./curve { Degrees, last_angle }
+import ./limits { Figure, Limit, Measure }
+import ./loading { Cargo, CargoTonnes, Height, Offset, Sounding, Tonnes }
+import ./ships { Metres, Ship }
+
+pub data Plan {
+  ship: Ship,
+  cargo: List<Cargo> = [],
+  soundings: List<Sounding> = [],
+  limits: List<Limit> = [],
+}
+
+pub data Mistake { message: Text }
+
+pub fn parse(text: Str) -> Plan {
+  var so_far: Plan? = none
+  for index, line in text.trim_prefix("\u{feff}").lines() {
+    words = line.cut('#').0.words().list()
+    if words.is_empty() { continue }
+    if edit so_far is some(plan) {
+      plan.add(words) catch e { fail at_line(index, e) }
+    } else {
+      so_far = Plan { ship: parse_ship(words) catch e { fail at_line(index, e) } }
+    }
+  }
+
+  plan = so_far else fail Mistake { message: "the plan is empty" }
+
+  // A tank that was forgotten could hide a free surface, so it isn't taken to be empty.
+  if plan.ship.tanks().first_where(tank => not plan.has_sounding(tank.name)) is some(tank) {
+    fail Mistake { message: "there's no sounding for {tank.name}; write 0 if it's empty" }
+  }
+
+  if plan.limits.is_empty() {
+    fail Mistake { message: "there's no limit to judge the load by" }
+  }
+
+  plan
+}
+
+fn at_line(index: Size, mistake: Mistake) -> Mistake {
+  Mistake { message: "line {index + 1}: {mistake.message}" }
+}
+
+fn expected(what: Str) -> Mistake { Mistake { message: "expected {what}" } }
+
+fn parse_ship(words: [Str]) -> Ship {
+  if words is ["ship", name] and Ship.from_name(name) is some(ship) { return ship }
+  choices = Ship.all.map(ship => "`ship {ship.name}`").join(" or ")
+  fail expected("the plan to begin with {choices}")
+}
+
+fn Plan.has_sounding(self, tank: Str) -> Bool {
+  @soundings.any(sounding => sounding.tank.name == tank)
+}
+
+fn Plan.add(edit self, words: [Str]) {
+  match words {
+    ["cargo", name, tonnes, height] => @cargo.push(parse_cargo(name, tonnes, height, "0"))
+    ["cargo", name, tonnes, height, offset] =>
+      @cargo.push(parse_cargo(name, tonnes, height, offset))
+    ["cargo", ..] => fail expected("`cargo NAME TONNES HEIGHT`, and perhaps an OFFSET")
+    ["tank", name, metres] => @add_sounding(name, metres)
+    ["tank", ..] => fail expected("`tank NAME SOUNDING`")
+    ["limit", ..] => @limits.push(parse_limit(words[1..]))
+    else => fail expected("`cargo`, `tank` or `limit`")
+  }
+}
+
+// A number with too many places is refused, since rounding it could decide a verdict.
+fn number<D: Decimal>(word: Str) -> D {
+  D.read(word) else fail expected("a number with at most {D.places} decimal places, not `{word}`")
+}
+
+fn parse_cargo(name: Str, tonnes: Str, height: Str, offset: Str) -> Cargo {
+  Cargo {
+    name,
+    tonnes: CargoTonnes.of(number<Tonnes>(tonnes)) else fail expected("a weight of 0 or more"),
+    height: Height.of(number<Metres>(height)) else fail expected("a height from 0 to 100 m"),
+    offset: Offset.of(number<Metres>(offset)) else fail expected("an offset from -100 to 100 m"),
+  }
+}
+
+fn Plan.add_sounding(edit self, name: Str, metres: Str) {
+  tanks = @ship.tanks()
+  tank = tanks.first_where(known => known.name == name) else {
+    names = tanks.map(known => known.name).join(", ")
+    fail expected("one of the {@ship.name}'s tanks: {names}")
+  }
+
+  if @has_sounding(name) { fail Mistake { message: "{name} already has a sounding" } }
+  @soundings.push(Sounding { tank, metres: number<Metres>(metres) })
+}
+
+fn parse_limit(words: [Str]) -> Limit {
+  if words.size < 3 { fail expected("a limit such as `limit gm >= 0.15`") }
+  measure = parse_measure(words[..words.size - 2])
+  if words[words.size - 2] != measure.sign() {
+    fail expected("`{measure.sign()}` after `{measure.words()}`")
+  }
+
+  bound = number<Figure>(words[words.size - 1])
+  if measure is :peak_angle | :vanishing_angle and bound >= Figure(last_angle) {
+    fail expected("an angle below {last_angle} degrees, where the curve ends")
+  }
+
+  Limit { measure, bound }
+}
+
+fn parse_measure(words: [Str]) -> Measure {
+  match words {
+    ["draft"] => :draft
+    ["list"] => :list
+    ["gm"] => :gm
+    ["gz", angle] => :gz(parse_degrees(angle))
+    ["max-gz"] => :max_gz
+    ["peak-angle"] => :peak_angle
+    ["vanishing-angle"] => :vanishing_angle
+    ["area", first, last] => {
+      (from, to) = (parse_degrees(first), parse_degrees(last))
+      if from >= to {
+        fail expected("an area from a smaller angle to a larger one")
+      }
+
+      :area(from, to)
+    }
+    else => fail expected(
+      "draft, list, gm, gz ANGLE, max-gz, peak-angle, vanishing-angle or area FROM TO"
+    )
+  }
+}
+
+fn parse_degrees(word: Str) -> Degrees {
+  if word.to_int() is some(whole) and Degrees.of(whole) is some(degrees) { return degrees }
+  fail expected("whole degrees from 0 to {last_angle}, not `{word}`")
+}

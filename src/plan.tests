@@ -1,0 +1,69 @@
+const smallest = "ship barge\ntank ballast 0\nlimit gm >= 0.15\n"
+
+fn refusal(text: Str) -> Text {
+  _ = parse(text) catch mistake { return mistake.message }
+  "accepted"
+}
+
+test "a plan is read, with its comments, blank lines and Windows line ends" {
+  text =
+    "\u{feff}# Monday\r\nship barge\r\n\r\n cargo sand\t656 3.5 # wet\r\ncargo crane 2.125 6 -1\r\n"
+  expect parse("{text}tank ballast 1.25\nlimit gm >= 0.15") == Plan {
+    ship: :barge,
+    cargo: [
+      Cargo { name: "sand", tonnes: 656, height: 3.5 },
+      Cargo { name: "crane", tonnes: 2.125, height: 6, offset: -1 },
+    ],
+    soundings: [Sounding { tank: Ship.barge.tanks()[0], metres: 1.25 }],
+    limits: [Limit { measure: :gm, bound: 0.15 }],
+  }
+}
+
+test "every kind of limit reads back exactly" (measure: Measure, units: i16) {
+  if measure is :area(from, to) and from >= to { return }
+  limit = Limit { measure, bound: Figure.units(units) }
+  expect parse("{smallest}limit {limit.words()}").limits[1] == limit
+}
+
+test "a bad line is refused with its number" {
+  (line, message) = each(
+    ("ship barge", "expected `cargo`, `tank` or `limit`"),
+    ("cargo sand 5", "expected `cargo NAME TONNES HEIGHT`, and perhaps an OFFSET"),
+    ("cargo sand -5 1", "expected a weight of 0 or more"),
+    ("cargo sand NaN 1", "expected a number with at most 3 decimal places, not `NaN`"),
+    ("cargo sand 5 3500", "expected a height from 0 to 100 m"),
+    ("cargo sand 5 1 -101", "expected an offset from -100 to 100 m"),
+    ("tank ballast", "expected `tank NAME SOUNDING`"),
+    ("tank ballast 1", "ballast already has a sounding"),
+    ("tank fuel 1", "expected one of the barge's tanks: ballast"),
+    ("limit gm", "expected a limit such as `limit gm >= 0.15`"),
+    ("limit gm <= 1", "expected `>=` after `gm`"),
+    ("limit draft >= 1", "expected `<=` after `draft`"),
+    ("limit gm >= 0.15001", "expected a number with at most 4 decimal places, not `0.15001`"),
+    ("limit gz 81 >= 1", "expected whole degrees from 0 to 80, not `81`"),
+    ("limit area 30 30 >= 1", "expected an area from a smaller angle to a larger one"),
+    ("limit vanishing-angle >= 80", "expected an angle below 80 degrees, where the curve ends"),
+  )
+
+  expect refusal("{smallest}{line}") == "line 4: {message}"
+}
+
+test "a sounding isn't rounded into its table" {
+  expect refusal("ship barge\ntank ballast 2.0004")
+    == "line 2: expected a number with at most 3 decimal places, not `2.0004`"
+}
+
+test "a plan that leaves something out is refused" {
+  expect refusal("# nothing") == "the plan is empty"
+  expect refusal("tank ballast 0")
+    == "line 1: expected the plan to begin with `ship barge` or `ship coaster`"
+  expect refusal("ship barge\nlimit gm >= 0")
+    == "there's no sounding for ballast; write 0 if it's empty"
+  expect refusal("ship barge\ntank ballast 0") == "there's no limit to judge the load by"
+}
+
+test "a damaged plan never causes a panic" (position: u16, damage: Text) {
+  whole = "{smallest}cargo sand 656 3.5 -1\nlimit area 0 30 >= 0.055\n"
+  at = Int(position) % whole.size
+  expect not refusal("{whole[..at]}{damage}{whole[at + 1..]}").is_empty()
+}
