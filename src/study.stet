@@ -1,0 +1,97 @@
+// Works one plan out by both methods.
+import ./clipping
+import ./curve { Curve, Weight }
+import ./hull { Floating, Section }
+import ./limits { Finding, Limit, Verdict }
+import ./loading { Loading }
+import ./older { StripCount, StripHull }
+import ./plan { Plan }
+
+pub const usual_strips = 200
+
+// One method's results. There's no curve if she sinks.
+pub data Outcome { curve: Curve?, findings: List<Finding> }
+
+pub data Study { loading: Loading, by_clipping: Outcome, by_strips: Outcome }
+
+pub fn Study.verdict(self) -> Verdict { limits.verdict(@by_clipping.findings, @by_strips.findings) }
+
+pub data WrongStrips { angle: F64 }
+
+// Says that each limit has its finding, and that the unrounded value of each is on the safe side.
+pub spec fn clears_all(findings: [Finding], wanted: [Limit]) -> Bool {
+  findings.size == wanted.size and every i in 0..wanted.size {
+    findings[i].value is some(value) and limits.clears(value, wanted[i], 0.005)
+  }
+}
+
+pub fn run(given: Plan, strips: StripCount = usual_strips) -> Study {
+  claim if succeeds {
+    every sounding in given.soundings { 0 <= sounding.metres <= sounding.tank.depth }
+  }
+
+  // A pass means that both methods clear every limit of the plan.
+  claim if succeeds and result.verdict() == :pass {
+    clears_all(result.by_clipping.findings, given.limits)
+      and clears_all(result.by_strips.findings, given.limits)
+  }
+
+  loaded = loading.weigh(given.ship, given.cargo, given.soundings)
+  (sections, weight) = (given.ship.sections(), loaded.weight())
+  clipped = by_clipping(sections, weight)
+  stripped = by_strips(sections, weight, strips)
+  Study {
+    loading: loaded,
+    by_clipping: Outcome { findings: limits.judge(given.limits, clipped), curve: clipped },
+    by_strips: Outcome { findings: limits.judge(given.limits, stripped), curve: stripped },
+  }
+}
+
+data Sinks {}
+
+fn by_clipping(sections: [Section], weight: Weight) -> Curve? {
+  curve.trace(
+    weight,
+    angle => clipping.float(sections, weight.volume, angle) else fail Sinks {},
+  ) catch Sinks(_) {
+    return none
+  }
+}
+
+fn by_strips(sections: [Section], weight: Weight, strips: StripCount) -> Curve? {
+  strip_hull = StripHull.cut(sections, strips)
+  bounds = bounds_of(sections)
+  curve.trace(weight, angle => {
+    floating = strip_hull.float(weight.volume, angle) else fail Sinks {}
+    if not bounds.allow(floating, angle) { fail WrongStrips { angle } }
+    floating
+  }) catch Sinks(_) {
+    return none
+  }
+}
+
+// The box that a hull fits in.
+data Bounds { length: F64 = 0.0, half_breadth: F64 = 0.0, depth: F64 = 0.0 }
+
+fn bounds_of(sections: [Section]) -> Bounds {
+  var bounds = Bounds {}
+  for section in sections {
+    bounds.length += section.length
+    for point in section.outline {
+      bounds.half_breadth = max(bounds.half_breadth, point.y)
+      bounds.depth = max(bounds.depth, point.z)
+    }
+  }
+
+  bounds
+}
+
+// Tells an answer that's impossible, such as a NaN, from one that only differs from clipping's. The
+// waterplane's inertia is only used when she's upright.
+fn Bounds.allow(self, floating: Floating, angle: F64) -> Bool {
+  most_inertia = @length * (2.0 * @half_breadth).powi(3) / 12.0
+  floating.waterline.abs() <= @half_breadth + @depth
+    and floating.buoyancy.y.abs() <= @half_breadth
+    and 0.0 <= floating.buoyancy.z <= @depth
+    and (angle != 0.0 or 0.0 <= floating.waterplane_inertia <= most_inertia)
+}
