@@ -1,6 +1,5 @@
 // Compares the two methods' curves, angle by angle.
 import ./curve { Curve, Degrees, last_angle }
-import ./study { Study }
 
 // In metres of GZ. docs/tolerance.md justifies it. It plays no part in any verdict.
 pub const tolerance = 0.002
@@ -10,10 +9,9 @@ pub fn gap(by_clipping: Curve, by_strips: Curve, angle: Degrees) -> F64 {
   by_strips.lever(angle) - by_clipping.lever(angle)
 }
 
-// Returns the size of the gap at each whole degree, or none if she sinks by either method.
-pub fn sizes(found: Study) -> List<F64>? {
-  (clipped, stripped) = (try found.by_clipping.curve, try found.by_strips.curve)
-  List.filled_by(last_angle + 1, angle => gap(clipped, stripped, angle).abs())
+// Returns the size of the gap at each whole degree.
+pub fn sizes(by_clipping: Curve, by_strips: Curve) -> List<F64> {
+  List.filled_by(last_angle + 1, angle => gap(by_clipping, by_strips, angle).abs())
 }
 
 pub fn is_parted(size: F64) -> Bool { not (size <= tolerance) }

@@ -2,6 +2,7 @@ import ./loading { Cargo }
 import ./older { StripCount }
 import ./plan { Plan }
 import ./ships { Ship }
+import ./study
 
 expect parted_angles([0.0, 0.002, 0.001]) is none
 expect parted_angles([0.0021, 0.0, 1.0, 1.0, F64.nan(), 0.0, 1.0]) == "0, 2 to 4, 6"
@@ -14,7 +15,9 @@ fn widest_gap(ship: Ship, strips: StripCount) -> F64 {
   for step in 0..=10 {
     cargo = Cargo { name: "ore", tonnes: loading.Tonnes(step * tonnes_per_step), height: 2 }
     found = study.run(Plan { ship, cargo: [cargo] }, strips)
-    for size in (sizes(found) else panic("she sank")) { widest = max(widest, size) }
+    clipped = found.by_clipping.curve else panic("she sank")
+    stripped = found.by_strips.curve else panic("she sank")
+    for size in sizes(clipped, stripped) { widest = max(widest, size) }
   }
 
   widest

@@ -1,0 +1,121 @@
+// Writes the report on one load.
+import unicode
+import ./curve { Curve, last_angle }
+import ./gaps
+import ./layout { fixed, labelled, millimetres }
+import ./limits { Finding, Verdict }
+import ./loading { Item, Loading }
+import ./study { Outcome, Study }
+
+// The degrees from one row of the curve to the next.
+pub type Step = Int where 1 <= it <= last_angle
+
+pub fn write(found: Study, step: Step) -> Text {
+  ship = found.loading.ship
+  layout.page([
+    "The {ship.name} is {ship.description}, in sea water and held on an even keel.\n",
+    weights(found.loading),
+    upright(found),
+    righting_curve(found, step),
+    findings(found),
+    "{conclusion(found.verdict())}\n",
+  ])
+}
+
+pub table conclusion(verdict: Verdict) -> Str {
+  :pass                 => "PASS: every limit is met, by both methods."
+  :miss                 => "FAIL: both methods find a limit that isn't met."
+  :only_clipping_passes => "NO PASS: THE METHODS DISAGREE. Clipping passes this load, and strips fail it."
+  :only_strips_pass     => "NO PASS: THE METHODS DISAGREE. Strips pass this load, and clipping fails it."
+}
+
+fn weights(loaded: Loading) -> Text {
+  var rows: List<List<Text>> = [["Weight", "Tonnes", "Height m", "Offset m", "Free surface t m"]]
+  for item in loaded.items { rows.push(weight_row(item)) }
+  total = loaded.total()
+  rows.push(weight_row(total))
+  correction = fixed(total.free_surface_correction(), 4)
+  corrected = fixed(loaded.weight().gravity.z, 4)
+  "{labelled(rows)}Free surfaces raise the centre of gravity by {correction} m, to {corrected} m.\n"
+}
+
+fn weight_row(item: Item) -> List<Text> {
+  figures = [item.tonnes, item.centre.z, item.centre.y, item.free_surface_moment]
+  [item.name] + figures.map(figure => fixed(figure, 3))
+}
+
+// Returns a cell for each method.
+fn by_each(found: Study, cell: fn(Curve) -> Text) -> List<Text> {
+  [found.by_clipping.curve.map(cell) else "sinks", found.by_strips.curve.map(cell) else "sinks"]
+}
+
+fn upright(found: Study) -> Text {
+  labelled([
+    ["", "Clipping", "Strips"],
+    ["Upright draft m"] + by_each(found, righting => fixed(righting.draft, 4)),
+    ["GM m"] + by_each(found, righting => fixed(righting.gm, 4)),
+    ["Rests at degrees"] + by_each(found, resting_angle),
+  ])
+}
+
+fn resting_angle(righting: Curve) -> Text {
+  righting.landmarks.map(landmarks => fixed(landmarks.list, 2)) else "capsizes"
+}
+
+fn righting_curve(found: Study, step: Step) -> Text {
+  (some(clipped), some(stripped)) = (found.by_clipping.curve, found.by_strips.curve)
+    else return "She sinks by one method or both, so there are no two curves to compare.\n"
+
+  var longest = 0.1  // A curve that's all but flat should look it.
+  for angle in 0..=last_angle { longest = max(longest, clipped.lever(angle).abs()) }
+
+  var rows: List<List<Text>> = [["Heel", "Clipping", "Strips", "Gap mm", ""]]
+  for angle in 0..=last_angle by step {
+    rows.push([
+      "{angle}",
+      fixed(clipped.lever(angle), 4),
+      fixed(stripped.lever(angle), 4),
+      millimetres(gaps.gap(clipped, stripped, angle)),
+      bar(clipped.lever(angle) / longest),
+    ])
+  }
+
+  side = if found.loading.total().centre.y < 0.0 { "port" } else { "starboard" }
+  lined_up = unicode.format_table(rows, [:right, :right, :right, :right])
+  "Righting lever (GZ) in metres, heeling to {side}:\n{lined_up}{agreement(clipped, stripped)}\n"
+}
+
+// Draws a share from -1 to 1, with # for a lever that rights her and - for one that heels her more.
+fn bar(share: F64) -> Text {
+  mark = if share < 0.0 { "-" } else { "#" }
+  "|{mark.repeat((share.abs() * 40.0).round().to_int_clamped(0, 40))}"
+}
+
+fn agreement(clipped: Curve, stripped: Curve) -> Text {
+  sizes = gaps.sizes(clipped, stripped)
+  tolerance = millimetres(gaps.tolerance)
+  if gaps.parted_angles(sizes) is some(angles) {
+    "THE CURVES PART by more than {tolerance} mm at {angles} degrees."
+  } else {
+    "The curves agree within {tolerance} mm at every whole degree."
+  }
+}
+
+fn findings(found: Study) -> Text {
+  var rows: List<List<Text>> = [["Limit", "Clipping", "", "Strips", "", ""]]
+  for index, clipped in found.by_clipping.findings {
+    stripped = found.by_strips.findings[index]
+    remark = if clipped.is_met == stripped.is_met { "" } else { "the methods disagree" }
+    rows.push([clipped.limit.words()] + finding_cells(clipped) + finding_cells(stripped) + [remark])
+  }
+
+  lined_up = unicode.format_table(rows, [:left, :right, :left, :right])
+  "{lined_up}These figures are rounded against the load, so one that's exactly on a limit misses it.\n"
+}
+
+fn finding_cells(finding: Finding) -> List<Text> {
+  [
+    finding.figure.map(figure => "{figure}") else "none",
+    if finding.is_met { "met" } else { "MISSED" },
+  ]
+}
