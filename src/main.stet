@@ -1,9 +1,9 @@
-// righting check PLAN
-//
 // Reads the command line and the plan, prints a report, and exits with a code for its verdict.
 import cli
 import io
 import system
+import ./invented
+import ./layout
 import ./limits { Verdict }
 import ./older { StripCount }
 import ./plan { Plan }
@@ -13,18 +13,26 @@ import ./tanks
 
 // Works out a ship's righting curve for a loading plan. For study only.
 type Command =
-  | check(plan: cli.File, Check)  // judge a plan by its limits, using both methods
+  | check(plan: cli.File, Check)                   // judge a plan by its limits, using both methods
+  | invent(plan: cli.File, number: Count, Invent)  // print an invented load for a plan's ship
+
+type Count = Int where it >= 1
 
 data Check {
   step: report.Step = 5,                    // degrees between the curve's rows
   strips: StripCount = study.usual_strips,  // strips to a section, for the older method
 }
 
+data Invent {
+  seed: Int = 1,  // chooses the series of loads
+}
+
 Command is cli.Cli
+Invent is cli.Cli
 Check is cli.Cli { step as "--step DEGREES" }
 
 table Exit    | code: u8 {
-  pass        | 0
+  ok          | 0
   miss        | 1
   refused     | 2
   disagree    | 3
@@ -39,7 +47,7 @@ fn exit_for(verdict: Verdict) -> Exit {
   claim (result.code == 3) == (verdict is :only_clipping_passes | :only_strips_pass)
 
   match verdict {
-    :pass => :pass
+    :pass => :ok
     :miss => :miss
     :only_clipping_passes | :only_strips_pass => :disagree
   }
@@ -52,6 +60,10 @@ fn answer(command: Command) -> Answer {
     :check(file, options) => {
       found = study.run(read_plan(file), options.strips)
       Answer { text: report.write(found, options.step), exit: exit_for(found.verdict()) }
+    }
+    :invent(file, number, options) => {
+      made = invented.load(read_plan(file), options.seed, number)
+      Answer { text: "# {layout.notice}\n{made.lines()}", exit: :ok }
     }
   }
 }

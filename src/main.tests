@@ -85,3 +85,11 @@ test "a plan that can't be read is refused" with scenarios {
   expect run_on(barge, "check other") == refused("other: no such file or folder")
   expect run_on("ship barge\nsand 5") == refused("line 2: expected `cargo`, `tank` or `limit`")
 }
+
+test "an invented load keeps the plan's ship and limits" with scenarios {
+  outcome = run_on(barge, "invent plan 7")
+  expect outcome.exit_code == 0
+  made = plan.parse(outcome.stdout)
+  expect made.ship == :barge and made.limits == plan.parse(barge).limits
+  expect run_on(barge, "invent plan 7 --seed 2") != outcome
+}

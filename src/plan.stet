@@ -1,4 +1,4 @@
-// Reads a loading plan, which has one statement on each line. README.md describes them.
+// Reads and writes a loading plan, which has one statement on each line. README.md describes them.
 import ./curve { Degrees, last_angle }
 import ./limits { Figure, Limit, Measure }
 import ./loading { Cargo, CargoTonnes, Height, Offset, Sounding, Tonnes }
@@ -9,6 +9,17 @@ pub data Plan {
   cargo: List<Cargo> = [],
   soundings: List<Sounding> = [],
   limits: List<Limit> = [],
+}
+
+pub fn Plan.lines(self) -> Text {
+  var text = "ship {@ship.name}\n"
+  for cargo in @cargo {
+    text.add("cargo {cargo.name} {cargo.tonnes} {cargo.height} {cargo.offset}\n")
+  }
+
+  for sounding in @soundings { text.add("tank {sounding.tank.name} {sounding.metres}\n") }
+  for limit in @limits { text.add("limit {limit.words()}\n") }
+  text
 }
 
 pub data Mistake { message: Text }
