@@ -9,17 +9,27 @@ import ./older { StripCount }
 import ./plan { Plan }
 import ./report
 import ./study
+import ./sweep
 import ./tanks
 
 // Works out a ship's righting curve for a loading plan. For study only.
 type Command =
-  | check(plan: cli.File, Check)                   // judge a plan by its limits, using both methods
-  | invent(plan: cli.File, number: Count, Invent)  // print an invented load for a plan's ship
+  | check(plan: cli.File, Check)  // judge a plan by its limits, using both methods
+  // run both methods on many invented loads, with a plan's ship and limits
+  | compare(plan: cli.File, Compare)
+  | invent(plan: cli.File, number: Count, Invent)  // print one of those loads, as a plan
 
-type Count = Int where it >= 1
+type Count = Size where it >= 1
 
 data Check {
   step: report.Step = 5,                    // degrees between the curve's rows
+  strips: StripCount = study.usual_strips,  // strips to a section, for the older method
+}
+
+data Compare {
+  loads: Count = 200,  // how many loads to invent
+  seed: Int = 1,  // chooses the series of loads
+  step: report.Step = 5,  // degrees between rows, besides those where the curves part
   strips: StripCount = study.usual_strips,  // strips to a section, for the older method
 }
 
@@ -28,6 +38,7 @@ data Invent {
 }
 
 Command is cli.Cli
+Compare is cli.Cli { step as "--step DEGREES" }
 Invent is cli.Cli
 Check is cli.Cli { step as "--step DEGREES" }
 
@@ -55,12 +66,23 @@ fn exit_for(verdict: Verdict) -> Exit {
 
 fn read_plan(file: cli.File) -> Plan { plan.parse(io.read_text(file.path())) }
 
+fn compare(given: Plan, options: Compare) -> Answer {
+  Compare { loads, seed, step, strips } = options
+  swept = sweep.run(given, loads, seed, strips)
+  heading = "Clipping against {strips} strips to a section, for the {given.ship.name}, on loads 1 to {loads} of seed {seed}."
+  Answer {
+    text: swept.write(heading, step),
+    exit: if swept.methods_agree() { :ok } else { :disagree },
+  }
+}
+
 fn answer(command: Command) -> Answer {
   match command {
     :check(file, options) => {
       found = study.run(read_plan(file), options.strips)
       Answer { text: report.write(found, options.step), exit: exit_for(found.verdict()) }
     }
+    :compare(file, options) => compare(read_plan(file), options)
     :invent(file, number, options) => {
       made = invented.load(read_plan(file), options.seed, number)
       Answer { text: "# {layout.notice}\n{made.lines()}", exit: :ok }

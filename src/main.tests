@@ -93,3 +93,22 @@ test "an invented load keeps the plan's ship and limits" with scenarios {
   expect made.ship == :barge and made.limits == plan.parse(barge).limits
   expect run_on(barge, "invent plan 7 --seed 2") != outcome
 }
+
+test "the usual strips agree with clipping across loads" with scenarios {
+  outcome = run_on(each(barge, coaster), "compare plan --loads 10")
+  expect outcome.exit_code == 0 and has_line(outcome, "The methods disagree 0")
+  expect has_line(outcome, "The curves agree within 2.00 mm at every whole degree.")
+}
+
+test "a comparison names each split load, which can then be checked by itself" with scenarios {
+  // Four strips lose a sixteenth of BM, and here no other limit fails those loads first.
+  gm_only = "ship barge\ntank ballast 0\nlimit gm >= 1"
+  outcome = run_on(gm_only, "compare plan --loads 40 --strips 4")
+  expect outcome.exit_code == 3 and outcome.stdout.contains("THE CURVES PART")
+  named = outcome.stdout.lines().filter_map(line => line.cut(',').0.strip_prefix("Load "))
+  expect not named.is_empty() and has_line(outcome, "The methods disagree {named.size}")
+  for number in named {
+    made = run_on(gm_only, "invent plan {number}").stdout
+    expect run_on(made, "check plan --strips 4").exit_code == 3
+  }
+}

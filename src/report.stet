@@ -82,7 +82,8 @@ fn righting_curve(found: Study, step: Step) -> Text {
 
   side = if found.loading.total().centre.y < 0.0 { "port" } else { "starboard" }
   lined_up = unicode.format_table(rows, [:right, :right, :right, :right])
-  "Righting lever (GZ) in metres, heeling to {side}:\n{lined_up}{agreement(clipped, stripped)}\n"
+  compared = agreement(gaps.sizes(clipped, stripped))
+  "Righting lever (GZ) in metres, heeling to {side}:\n{lined_up}{compared}\n"
 }
 
 // Draws a share from -1 to 1, with # for a lever that rights her and - for one that heels her more.
@@ -91,8 +92,8 @@ fn bar(share: F64) -> Text {
   "|{mark.repeat((share.abs() * 40.0).round().to_int_clamped(0, 40))}"
 }
 
-fn agreement(clipped: Curve, stripped: Curve) -> Text {
-  sizes = gaps.sizes(clipped, stripped)
+// Says where the curves part, given the size of their gap at each whole degree.
+pub fn agreement(sizes: [F64]) -> Text {
   tolerance = millimetres(gaps.tolerance)
   if gaps.parted_angles(sizes) is some(angles) {
     "THE CURVES PART by more than {tolerance} mm at {angles} degrees."

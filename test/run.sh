@@ -31,3 +31,9 @@ expect_text err 'outside the table for fresh-water'
 { cat "$plans/coaster.plan"; seq -f 'cargo parcel%g 0.001 3' 100000; } > parcels.plan
 expect_exit 0 check parcels.plan --strips 10000 --step 1
 expect_text out 2011.308
+
+for ship in barge coaster; do
+  expect_exit 0 compare "$plans/$ship.plan"
+  expect_text out 'over 200 loads afloat'
+  expect_text out 'The curves agree within 2.00 mm at every whole degree.'
+done

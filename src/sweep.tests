@@ -1,0 +1,39 @@
+import ./limits { Limit }
+
+// Four strips lose a sixteenth of BM, so they fail some loads that clipping passes.
+fn barge() -> Plan {
+  Plan { ship: :barge, limits: [Limit { measure: :gm, bound: 1 }] }
+}
+
+test "a sweep says the same as studying each load by itself" {
+  swept = run(barge(), 40, 1, 4)
+  studies = List.filled_by(40, index => study.run(invented.load(barge(), 1, index + 1), 4))
+  var split = List<Int>()
+  for index, found in studies {
+    if found.by_clipping.findings[0].is_met != found.by_strips.findings[0].is_met {
+      split.push(index + 1)
+    }
+  }
+
+  expect not split.is_empty() and swept.disputes.map(dispute => dispute.load) == split
+  expect swept.passed == studies.count(found => found.verdict() == :pass)
+  expect swept.compared == 40
+
+  for angle in [1, 30, 80] {
+    sizes = studies.map(found => {
+      clipped = found.by_clipping.curve else panic("she sank")
+      stripped = found.by_strips.curve else panic("she sank")
+      (clipped.lever(angle) - stripped.lever(angle)).abs()
+    })
+
+    here = swept.angles[angle]
+    expect here.widest == sizes.max() and sizes[here.widest_load - 1] == here.widest
+    expect here.total.is_near(sizes.sum(), 1e-12)
+    expect here.parted == sizes.count(size => size > 0.002)
+  }
+}
+
+test "curves that part are a disagreement, even if no verdict is split" {
+  swept = run(Plan { ship: :barge, limits: [Limit { measure: :draft, bound: 9 }] }, 1, 1, 10)
+  expect swept.disputes.is_empty() and not swept.methods_agree()
+}
