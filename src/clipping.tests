@@ -1,4 +1,5 @@
 import ./hull { Point }
+import ./ships { Ship }
 
 fn float_box(volume: F64, heel: F64) -> Floating {
   float([Section.box(40.0, 10.0, 5.0)], volume, heel) else panic("the box sank")
@@ -51,4 +52,32 @@ test "each section counts by its length" {
 
 test "a hull that holds too little doesn't float" {
   expect float([Section.box(40.0, 10.0, 5.0)], each(2000.0, 1e18), each(0.0, 80.0)) is none
+}
+
+type Millionths = Int where 0 <= it < 1_000_000
+
+// No formula gives the coaster's answer, but the same answer reached by other roundings shows how
+// much noise there is in it.
+test "heeling the other way, with the sections reversed, changes only the noise" (
+  ship: Ship,
+  share: Millionths,
+  angle_share: Millionths,
+) {
+  sections = ship.sections()
+  light = ship.light_tonnes / ships.sea_water
+  whole = sections.sum(section => polygon.area(section.outline).size * section.length)
+  volume = light + (whole - light) * F64(share) / 1e6
+  angle = 80.0 * F64(angle_share) / 1e6
+  one = float(sections, volume, angle) else panic("she sank")
+  other = float(sections.reversed(), volume, -angle) else panic("she sank")
+  expect is_at(one.buoyancy, -other.buoyancy.y, other.buoyancy.z)
+  expect one.waterline.is_near(other.waterline, 1e-9)
+}
+
+test "a waterline is found at every angle, however little of the hull is dry" {
+  (ship, whole) = each((Ship.barge, 2000.0), (Ship.coaster, 2912.5))
+  dry = each(1e-3, 1e-7, 1e-11)
+  for angle in 0..=80 {
+    expect float(ship.sections(), whole - dry, F64(angle)) is not none
+  }
 }

@@ -71,3 +71,32 @@ test "a lever that's lost only between two whole degrees still vanishes there" {
   landmarks = landmarks_for(angle => (angle - 40.3) * (angle - 40.6) / 1000.0)
   expect is_just_below(landmarks.vanishing_angle, 40.3)
 }
+
+test "the landmarks agree with a plain scan, by fiftieths of a degree" {
+  ship = each(Ship.all)
+  (volume, height, offset) = each(
+    (520.0, 4.1, 0.0),
+    (700.0, 5.5, 0.3),
+    (1200.0, 4.5, 0.0),
+    (1500.0, 3.9, 0.1),
+    (1900.0, 2.8, 0.05),
+  )
+
+  sections = ship.sections()
+  levers = List.filled_by(4001, step => {
+    heel = (F64(step) / 50.0).to_radians()
+    b = (clipping.float(sections, volume, F64(step) / 50.0) else panic("she sank")).buoyancy
+    (b.y - offset) * heel.cos() + (b.z - height) * heel.sin()
+  })
+
+  found = curve_of(ship, volume, height, offset).landmarks
+  righted = levers.find_where(lever => lever > 1e-9)
+  expect (found is none) == (righted is none)
+  (some(landmarks), some(first)) = (found, righted) else return
+  lost = first + (levers[first..].find_where(lever => lever <= 0.0) else (4000 - first))
+  peak = levers.find_max_by(lever => lever) else panic("there are levers")
+  expect landmarks.list.is_near(F64(first) / 50.0, 0.021)
+  expect landmarks.vanishing_angle.is_near(F64(lost) / 50.0, 0.021)
+  expect landmarks.peak_angle.is_near(F64(peak) / 50.0, 0.021)
+  expect landmarks.max_lever.is_near(levers[peak], 1e-6)
+}

@@ -1,6 +1,7 @@
 // These tests run the real main, with the real Rust, on a simulated machine.
 import server/scenarios { CommandResult, run_command }
-import ./layout
+import ./hull { Point }
+import ./older { Contents, Older }
 
 const barge: Str = embed "../plans/barge.plan"
 const coaster: Str = embed "../plans/coaster.plan"
@@ -84,6 +85,17 @@ test "a sounding outside its table is refused" with scenarios {
 test "a plan that can't be read is refused" with scenarios {
   expect run_on(barge, "check other") == refused("other: no such file or folder")
   expect run_on("ship barge\nsand 5") == refused("line 2: expected `cargo`, `tank` or `limit`")
+}
+
+test "a wrong answer from Rust gives no report" with scenarios {
+  Older.tank_contents.answer_next(Contents {
+    volume: 60.0,
+    centre: Point { y: 0.0, z: 0.5 },
+    surface_inertia: 0.0,
+  })
+
+  message = "righting: the older module's table for ballast gives an impossible free surface\n"
+  expect run_on(barge) == CommandResult { exit_code: 4, stderr: message }
 }
 
 test "an invented load keeps the plan's ship and limits" with scenarios {

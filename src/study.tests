@@ -1,5 +1,6 @@
 import ./hull { Point }
 import ./older { Older }
+import ./ships { Ship }
 
 const barge_plan: Str = embed "../plans/barge.plan"
 
@@ -78,4 +79,13 @@ test "an impossible answer from the strips is caught" {
   )
 
   expect run(plan.parse(barge_plan)) fails WrongStrips { .. }
+}
+
+test "the farthest cargo and the fewest strips still give a verdict" {
+  ship = each(Ship.all)
+  soundings = ship.tanks().map(tank => "tank {tank.name} 0.5\n").join("")
+  limits_text = "limit gm >= 0\nlimit area 0 80 >= 0\nlimit gz 80 >= 0\nlimit list <= 5"
+  cargo = "cargo far {each("0", "5", "1600")} {each("0", "100")} {each("-100", "100")}"
+  found = run(plan.parse("ship {ship.name}\n{soundings}{cargo}\n{limits_text}"), each(1, 2, 3))
+  expect found.by_clipping.findings.size == 4 and found.by_strips.findings.size == 4
 }
