@@ -5,6 +5,7 @@ import ./older { Contents, Older }
 
 const barge: Str = embed "../plans/barge.plan"
 const coaster: Str = embed "../plans/coaster.plan"
+const coaster_slack: Str = embed "../plans/coaster-slack.plan"
 const barge_report: Str = embed "../test/barge.out"
 
 // Runs a command on a machine that has `text` in a file named plan.
@@ -32,6 +33,11 @@ test "the barge's whole report" with scenarios {
 }
 
 test "the coaster's sample plan passes" with scenarios { expect run_on(coaster).exit_code == 0 }
+
+test "slack tanks fail a load that passes with them pressed up" with scenarios {
+  expect run_on(coaster_slack).exit_code == 1
+  expect run_on(coaster_slack.replace(" 0.9\n", " 1.0\n")).exit_code == 0
+}
 
 test "a load that would pass if it were rounded fails" with scenarios {
   // One more kilogram puts her down by 0.0024 mm.
