@@ -14,3 +14,15 @@
 5. A box-shaped barge matches the answer worked by hand.
 6. A slack tank's free surface always counts against me.
 7. Every report says that its results are for study only.
+
+## Other rules that a user would notice
+- The curve is for the side that she lists to, or starboard if the load is centred. Any negative lever counts against an area.
+- The hull is watertight up to its deck, with no superstructure and no openings. The sea is 1.025 t/m³, ballast is sea water, fuel is 0.85 t/m³ and fresh water 1.0.
+- The free surface correction raises the centre of gravity by the upright free surface moments, at every heel. A tank is slack unless its sounding is exactly 0 or the top of its table.
+- Every tank needs one sounding, since a forgotten tank could hide a free surface. A plan with no limit is refused, so that it can't pass by default.
+- Weights and lengths may have three decimal places, and limits four. More are refused, and never rounded.
+- Cargo can't weigh less than nothing, and is from 0 to 100 m above the keel and within 100 m of the centreline.
+- In the table of limits, a figure is moved a millionth against the load and then rounded against it, so a draft of exactly 2.5 m shows as 2.5001. The rest of a report rounds to the nearest.
+- The list, peak and vanishing angles are found to a few thousandths of a degree, erring against the load. So `list <= 0` is never met.
+- The curve ends at 80°, where the strips are still usable. A lever that lasts that far is taken to vanish there, and a limit of 80° or more on the peak or vanishing angle is refused. She capsizes if no angle up to there has a positive lever.
+- Curves that part are reported by `check` at every whole degree, whatever `--step` is, but don't change its verdict.
