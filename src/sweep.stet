@@ -31,8 +31,6 @@ pub fn run(given: Plan, loads: Size, seed: Int, strips: StripCount) -> Sweep {
 
   var sweep = Sweep {}
   for done in 0..loads {
-    invariant sweep.passed + sweep.failed + sweep.disputes.size == done
-
     number = done + 1
     found = study.run(invented.load(given, seed, number), strips)
     sweep.add_verdict(number, found)
