@@ -1,8 +1,9 @@
 // Invents loads for a ship, from nearly empty to nearly awash, and from stiff to unstable.
 import random { Rng }
-import ./loading { Cargo, Sounding, Tonnes }
+import ./loading { Cargo, Tonnes }
 import ./plan { Plan }
 import ./ships { Metres, Ship, Tank }
+import ./tanks { Sounding }
 
 // With the deck cargo and full tanks, this leaves her just afloat.
 table most_tonnes_in_hold(ship: Ship) -> Int {
@@ -12,7 +13,7 @@ table most_tonnes_in_hold(ship: Ship) -> Int {
 
 // Keeps the ship and the limits of `given`. A seed and a number always give the same load.
 pub fn load(given: Plan, seed: Int, number: Int) -> Plan {
-  claim result.ship == given.ship and result.limits == given.limits
+  claim succeeds and result.ship == given.ship and result.limits == given.limits
 
   var rng = random.stream(seed, number)
   hold = Cargo {
@@ -28,7 +29,7 @@ pub fn load(given: Plan, seed: Int, number: Int) -> Plan {
     offset: if rng.chance(0.5) { 0 } else { Metres.units(rng.between(-2000, 2000)) },
   }
 
-  soundings = given.ship.tanks().map(tank => Sounding { tank, metres: sounding(tank, edit rng) })
+  soundings = given.ship.tanks().map(tank => Sounding(tank, sounding(tank, edit rng)))
   Plan { ..given, cargo: [hold, deck], soundings }
 }
 

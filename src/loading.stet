@@ -2,8 +2,8 @@
 import ./curve { Weight }
 import ./hull { Point }
 import ./polygon { Moments }
-import ./ships { Metres, Ship, Tank, sea_water }
-import ./tanks { Reading }
+import ./ships { Metres, Ship, sea_water }
+import ./tanks { Reading, Sounding }
 
 pub type Tonnes = Decimal(3)
 
@@ -14,7 +14,6 @@ pub type Height = Metres where 0 <= it <= 100
 pub type Offset = Metres where -100 <= it <= 100
 
 pub data Cargo { name: Text, tonnes: CargoTonnes, height: Height, offset: Offset = 0 }
-pub data Sounding { tank: Tank, metres: Metres }
 
 // One line of the table of weights. A free surface moment is in tonne-metres.
 pub data Item { name: Text, tonnes: F64, centre: Point, free_surface_moment: F64 = 0.0 }
@@ -22,11 +21,6 @@ pub data Item { name: Text, tonnes: F64, centre: Point, free_surface_moment: F64
 pub data Loading { ship: Ship, items: List<Item> }
 
 pub fn weigh(ship: Ship, cargo: [Cargo], soundings: [Sounding]) -> Loading {
-  // One sounding outside its table is enough to refuse the whole load.
-  claim if succeeds {
-    every sounding in soundings { 0 <= sounding.metres <= sounding.tank.depth }
-  }
-
   light = Item {
     name: "light ship",
     tonnes: ship.light_tonnes,
@@ -34,9 +28,7 @@ pub fn weigh(ship: Ship, cargo: [Cargo], soundings: [Sounding]) -> Loading {
   }
 
   var items = [light] + cargo.map(cargo_item)
-  for sounding in soundings {
-    items.push(tank_item(Reading.take_at(ship, sounding.tank, sounding.metres)))
-  }
+  for sounding in soundings { items.push(tank_item(Reading.take_at(ship, sounding))) }
 
   Loading { ship, items }
 }

@@ -1,8 +1,5 @@
 fn sounded(ship: Ship, name: Str, metres: Metres) -> Sounding {
-  Sounding {
-    tank: ship.tanks().first_where(tank => tank.name == name) else panic("no tank"),
-    metres,
-  }
+  Sounding(ship.tanks().first_where(tank => tank.name == name) else panic("no tank"), metres)
 }
 
 test "a light ship is her own weight" {
@@ -27,7 +24,7 @@ test "every slack tank raises the centre of gravity, and no other tank does" {
   ship = each(Ship.all)
   for tank in ship.tanks() {
     for metres in [Metres(0), 0.001, 0.5, tank.depth - 0.001, tank.depth] {
-      loading = weigh(ship, [], [Sounding { tank, metres }])
+      loading = weigh(ship, [], [Sounding(tank, metres)])
       rise = loading.weight().gravity.z - loading.total().centre.z
       expect if 0 < metres < tank.depth { rise > 0.0 } else { rise == 0.0 }
     }

@@ -81,9 +81,10 @@ test "a load to port is heeled to port" with scenarios {
   expect has_line(outcome, "Righting lever (GZ) in metres, heeling to port:")
 }
 
-test "a sounding outside its table is refused" with scenarios {
-  metres = each("2.001", "-0.001")
-  expect run_on(barge.replace("ballast 1.0", "ballast {metres}")) == refused(
+test "a sounding outside its table is refused, by every command" with scenarios {
+  metres = each("2.001", "-0.001", "9.000")
+  command = each("check plan", "compare plan", "invent plan 1")
+  expect run_on(barge.replace("ballast 1.0", "ballast {metres}"), command) == refused(
     "the sounding of {metres} m is outside the table for ballast, which runs from 0 to 2.000 m"
   )
 }

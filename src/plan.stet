@@ -1,8 +1,9 @@
 // Reads and writes a loading plan, which has one statement on each line. README.md describes them.
 import ./curve { Degrees, last_angle }
 import ./limits { Figure, Limit, Measure }
-import ./loading { Cargo, CargoTonnes, Height, Offset, Sounding, Tonnes }
+import ./loading { Cargo, CargoTonnes, Height, Offset, Tonnes }
 import ./ships { Metres, Ship }
+import ./tanks { Sounding }
 
 pub data Plan {
   ship: Ship,
@@ -25,12 +26,15 @@ pub fn Plan.lines(self) -> Text {
 pub data Mistake { message: Text }
 
 pub fn parse(text: Str) -> Plan {
+  // One sounding outside its table is enough to refuse the whole plan.
+  claim if succeeds { Sounding.new never failed }
+
   var so_far: Plan? = none
   for index, line in text.trim_prefix("\u{feff}").lines() {
     words = line.cut('#').0.words().list()
     if words.is_empty() { continue }
     if edit so_far is some(plan) {
-      plan.add(words) catch e { fail at_line(index, e) }
+      plan.add(words) catch Mistake(e) { fail at_line(index, e) }
     } else {
       so_far = Plan { ship: parse_ship(words) catch e { fail at_line(index, e) } }
     }
@@ -94,14 +98,14 @@ fn parse_cargo(name: Str, tonnes: Str, height: Str, offset: Str) -> Cargo {
 }
 
 fn Plan.add_sounding(edit self, name: Str, metres: Str) {
-  tanks = @ship.tanks()
-  tank = tanks.first_where(known => known.name == name) else {
-    names = tanks.map(known => known.name).join(", ")
+  aboard = @ship.tanks()
+  tank = aboard.first_where(known => known.name == name) else {
+    names = aboard.map(known => known.name).join(", ")
     fail expected("one of the {@ship.name}'s tanks: {names}")
   }
 
   if @has_sounding(name) { fail Mistake { message: "{name} already has a sounding" } }
-  @soundings.push(Sounding { tank, metres: number<Metres>(metres) })
+  @soundings.push(Sounding(tank, number<Metres>(metres)))
 }
 
 fn parse_limit(words: [Str]) -> Limit {

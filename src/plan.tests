@@ -1,7 +1,13 @@
 const smallest = "ship barge\ntank ballast 0\nlimit gm >= 0.15\n"
 
 fn refusal(text: Str) -> Text {
-  _ = parse(text) catch mistake { return mistake.message }
+  _ = parse(text) catch e {
+    return match e {
+      Mistake(mistake) => mistake.message
+      tanks.OutsideTable(outside) => "{outside.sounding} is outside {outside.tank}"
+    }
+  }
+
   "accepted"
 }
 
@@ -14,7 +20,7 @@ test "a plan is read, with its comments, blank lines and Windows line ends" {
       Cargo { name: "sand", tonnes: 656, height: 3.5 },
       Cargo { name: "crane", tonnes: 2.125, height: 6, offset: -1 },
     ],
-    soundings: [Sounding { tank: Ship.barge.tanks()[0], metres: 1.25 }],
+    soundings: [Sounding(Ship.barge.tanks()[0], 1.25)],
     limits: [Limit { measure: :gm, bound: 0.15 }],
   }
 }
@@ -51,6 +57,21 @@ test "a bad line is refused with its number" {
 test "a sounding isn't rounded into its table" {
   expect refusal("ship barge\ntank ballast 2.0004")
     == "line 2: expected a number with at most 3 decimal places, not `2.0004`"
+}
+
+test "each tank's sounding is accepted from 0 to its depth, and refused a millimetre outside" {
+  ship = each(Ship.all)
+  for tank in ship.tanks() {
+    others = ship.tanks().filter(other => other != tank).map(other => "tank {other.name} 0\n")
+    start = "ship {ship.name}\nlimit gm >= 0\n{others.join("")}tank {tank.name}"
+    for metres in [Metres(0), tank.depth] {
+      expect parse("{start} {metres}").soundings.last() == Sounding(tank, metres)
+    }
+
+    for metres in [Metres.units(-1), tank.depth + 0.001] {
+      expect refusal("{start} {metres}") == "{metres} is outside {tank.name}"
+    }
+  }
 }
 
 test "a plan that leaves something out is refused" {

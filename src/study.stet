@@ -26,10 +26,6 @@ pub spec fn clears_all(findings: [Finding], wanted: [Limit]) -> Bool {
 }
 
 pub fn run(given: Plan, strips: StripCount = usual_strips) -> Study {
-  claim if succeeds {
-    every sounding in given.soundings { 0 <= sounding.metres <= sounding.tank.depth }
-  }
-
   // A pass means that both methods clear every limit of the plan.
   claim if succeeds and result.verdict() == :pass {
     clears_all(result.by_clipping.findings, given.limits)

@@ -3,6 +3,23 @@
 import ./older { Contents, Older }
 import ./ships { Metres, Ship, Span, Tank }
 
+// **A sounding outside its table is refused.** No plan can hold one, whatever command reads it.
+pub type Sounding { pub readonly tank: Tank, pub readonly metres: Metres }
+  claim 0 <= @metres <= @tank.depth
+
+pub data OutsideTable { tank: Text, sounding: Metres, depth: Metres }
+
+pub fn Sounding.new(tank: Tank, metres: Metres) -> Sounding {
+  claim (fails OutsideTable) == (metres < 0 or metres > tank.depth)
+  claim if succeeds { result.metres == metres and identical(result.tank, tank) }
+
+  if not (0 <= metres <= tank.depth) {
+    fail OutsideTable { tank: tank.name, sounding: metres, depth: tank.depth }
+  }
+
+  Sounding { tank, metres }
+}
+
 pub type Reading {
   pub readonly tank: Tank,
   pub readonly sounding: Metres,
@@ -14,7 +31,6 @@ pub type Reading {
   claim @contents.volume >= 0.0 and @contents.surface_inertia >= 0.0
   claim if 0 < @sounding < @tank.depth { @contents.surface_inertia > 0.0 }
 
-pub data OutsideTable { tank: Text, sounding: Metres, depth: Metres }
 pub data WrongAnswer { tank: Text, fault: Fault }
 
 pub table Fault | description: Str {
@@ -24,21 +40,17 @@ pub table Fault | description: Str {
   surface       | "gives an impossible free surface"
 }
 
-pub fn Reading.take_at(ship: Ship, tank: Tank, sounding: Metres) -> Reading {
-  claim (fails OutsideTable) == (sounding < 0 or sounding > tank.depth)
-  claim if succeeds { result.sounding == sounding and identical(result.tank, tank) }
-
-  if not (0 <= sounding <= tank.depth) {
-    fail OutsideTable { tank: tank.name, sounding, depth: tank.depth }
+pub fn Reading.take_at(ship: Ship, sounding: Sounding) -> Reading {
+  claim if succeeds {
+    result.sounding == sounding.metres and identical(result.tank, sounding.tank)
   }
 
-  contents = Older.tank_contents(ship.name, tank.name, sounding.units)
+  Sounding { tank, metres } = sounding
+  contents = Older.tank_contents(ship.name, tank.name, metres.units)
     else fail WrongAnswer { tank: tank.name, fault: :no_answer }
-  if fault_in(contents, tank, sounding) is some(fault) {
-    fail WrongAnswer { tank: tank.name, fault }
-  }
+  if fault_in(contents, tank, metres) is some(fault) { fail WrongAnswer { tank: tank.name, fault } }
 
-  Reading { tank, sounding, contents }
+  Reading { tank, sounding: metres, contents }
 }
 
 // The tables are written to three places.

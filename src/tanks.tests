@@ -2,14 +2,14 @@ import ./hull { Point }
 import ./polygon
 
 fn read_barge(sounding: Metres) -> Reading {
-  Reading.take_at(:barge, Ship.barge.tanks()[0], sounding)
+  Reading.take_at(:barge, Sounding(Ship.barge.tanks()[0], sounding))
 }
 
 test "a sounding outside the table is refused, by Rust as well" {
   ship = each(Ship.all)
   for tank in ship.tanks() {
     for sounding in [Metres.units(-1), tank.depth + 0.001] {
-      expect Reading.take_at(ship, tank, sounding) fails OutsideTable { .. }
+      expect Sounding(tank, sounding) fails OutsideTable { .. }
       expect Older.tank_contents(ship.name, tank.name, sounding.units) is none
     }
   }
@@ -26,9 +26,9 @@ test "every millimetre of every table passes the check, and fits the tank's shap
       Point { y: tank.top.from, z: top },
     ]
 
-    expect Reading.take_at(ship, tank, 0).contents.volume == 0.0
+    expect Reading.take_at(ship, Sounding(tank, 0)).contents.volume == 0.0
     for millimetres in 1..=tank.depth.units {
-      contents = Reading.take_at(ship, tank, Metres.units(millimetres)).contents
+      contents = Reading.take_at(ship, Sounding(tank, Metres.units(millimetres))).contents
       level = tank.floor + F64(millimetres) / 1000.0
       liquid = polygon.clip_below(outline, level)
       area = polygon.area(liquid)

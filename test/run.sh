@@ -24,8 +24,10 @@ expect_exit 0 check "$plans/barge.plan"
 diff "$here/barge.out" out
 
 sed 's/^tank fresh-water .*/tank fresh-water 2.001/' "$plans/coaster.plan" > overfull.plan
-expect_exit 2 check overfull.plan
-expect_text err 'outside the table for fresh-water'
+for command in 'check overfull.plan' 'compare overfull.plan' 'invent overfull.plan 1'; do
+  expect_exit 2 $command
+  expect_text err 'outside the table for fresh-water'
+done
 
 # The most strips, and a cargo of 100,000 parcels.
 { cat "$plans/coaster.plan"; seq -f 'cargo parcel%g 0.001 3' 100000; } > parcels.plan
