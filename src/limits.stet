@@ -48,6 +48,39 @@ pub spec fn clears(value: F64, limit: Limit, margin: F64) -> Bool {
   }
 }
 
+// What a measure comes to on a curve, or none if she sinks or capsizes. `value_of` is checked
+// against this, so keep the two apart.
+pub spec fn measured(measure: Measure, afloat: Curve?) -> F64? {
+  some(righting) = afloat else return none
+  some(landmarks) = righting.landmarks else return none
+  match measure {
+    :draft => righting.draft
+    :gm => righting.gm
+    :gz(angle) => righting.lever(angle)
+    :area(from, to) => righting.area(from, to)
+    :list => landmarks.list
+    :max_gz => landmarks.max_lever
+    :peak_angle => landmarks.peak_angle
+    :vanishing_angle => landmarks.vanishing_angle
+  }
+}
+
+// Says that a curve itself, with nothing rounded, is on the safe side of every limit by `margin`.
+pub spec fn clears_all(afloat: Curve?, wanted: [Limit], margin: F64) -> Bool {
+  every limit in wanted {
+    measured(limit.measure, afloat) is some(value) and clears(value, limit, margin)
+  }
+}
+
+// Says that each limit has its finding, in order, whose value is that limit's measure on this
+// curve.
+pub spec fn are_findings_of(findings: [Finding], wanted: [Limit], afloat: Curve?) -> Bool {
+  findings.size == wanted.size and every i in 0..wanted.size {
+    findings[i].limit == wanted[i]
+      and identical(findings[i].value, measured(wanted[i].measure, afloat))
+  }
+}
+
 // Says that a figure, read as it's printed, keeps to a limit.
 pub spec fn keeps_to(figure: Figure, limit: Limit) -> Bool {
   if limit.measure is :draft | :list { figure <= limit.bound } else { figure >= limit.bound }
@@ -61,6 +94,8 @@ pub type Finding {
 }
   // **No pass through rounding.** The unrounded value clears the limit by half a millionth.
   claim if @is_met { @value is some(value) and clears(value, @limit, 0.005) }
+  // Caution costs a load no more than two millionths.
+  claim if @value is some(value) and clears(value, @limit, 0.02) { @is_met }
   // The report never shows a good figure for a limit that's missed, or a bad one for one that's
   // met.
   claim @is_met == (@figure is some(figure) and keeps_to(figure, @limit))
@@ -70,9 +105,6 @@ pub fn Finding.new(limit: Limit, value: F64?) -> Finding {
   require if value is some(known) { known.abs() <= 1000.0 }
 
   claim result.limit == limit and identical(result.value, value)
-
-  // Caution costs a load no more than two millionths.
-  claim if value is some(known) and clears(known, limit, 0.02) { result.is_met }
 
   known = value else return Finding { limit, value, figure: none, is_met: false }
   is_ceiling = limit.measure.is_ceiling()
@@ -91,8 +123,8 @@ fn round_down(value: F64) -> Figure {
 
 // `righting` is none if she sinks.
 pub fn judge(limits: [Limit], righting: Curve?) -> List<Finding> {
-  // No limit is skipped.
-  claim result.size == limits.size and every i in 0..limits.size { result[i].limit == limits[i] }
+  // No limit is skipped, or judged by another's value.
+  claim are_findings_of(result, limits, righting)
 
   // A ship that sinks or capsizes meets none.
   claim if righting?.landmarks is none {

@@ -2,7 +2,7 @@
 import ./clipping
 import ./curve { Curve, Weight }
 import ./hull { Floating, Section }
-import ./limits { Finding, Limit, Verdict }
+import ./limits { Finding, Limit, Verdict, are_findings_of, clears_all }
 import ./loading { Loading }
 import ./older { StripCount, StripHull }
 import ./plan { Plan }
@@ -18,18 +18,35 @@ pub fn Study.verdict(self) -> Verdict { limits.verdict(@by_clipping.findings, @b
 
 pub data WrongStrips { angle: F64 }
 
-// Says that each limit has its finding, and that the unrounded value of each is on the safe side.
-pub spec fn clears_all(findings: [Finding], wanted: [Limit]) -> Bool {
-  findings.size == wanted.size and every i in 0..wanted.size {
-    findings[i].value is some(value) and limits.clears(value, wanted[i], 0.005)
-  }
+// Says that the verdict is right for the two unrounded curves. A method passes a load only if its
+// curve clears every limit by half a millionth, and always does if it clears them by two.
+pub spec fn has_fair_verdict(found: Study, wanted: [Limit]) -> Bool {
+  verdict = found.verdict()
+  is_fair(verdict is :pass | :only_clipping_passes, found.by_clipping.curve, wanted)
+    and is_fair(verdict is :pass | :only_strips_pass, found.by_strips.curve, wanted)
+}
+
+spec fn is_fair(passes: Bool, righting: Curve?, wanted: [Limit]) -> Bool {
+  if passes { clears_all(righting, wanted, 0.005) } else { not clears_all(righting, wanted, 0.02) }
 }
 
 pub fn run(given: Plan, strips: StripCount = usual_strips) -> Study {
-  // A pass means that both methods clear every limit of the plan.
-  claim if succeeds and result.verdict() == :pass {
-    clears_all(result.by_clipping.findings, given.limits)
-      and clears_all(result.by_strips.findings, given.limits)
+  claim if succeeds { has_fair_verdict(result, given.limits) }
+
+  // Each method's findings are taken from its own curve.
+  claim if succeeds {
+    are_findings_of(result.by_clipping.findings, given.limits, result.by_clipping.curve)
+      and are_findings_of(result.by_strips.findings, given.limits, result.by_strips.curve)
+  }
+
+  claim if succeeds {
+    any by_clipping returned clipped { identical(clipped, result.by_clipping.curve) }
+  }
+
+  claim if succeeds {
+    any by_strips(_, _, count) returned stripped {
+      count == strips and identical(stripped, result.by_strips.curve)
+    }
   }
 
   loaded = loading.weigh(given.ship, given.cargo, given.soundings)
@@ -46,6 +63,9 @@ pub fn run(given: Plan, strips: StripCount = usual_strips) -> Study {
 data Sinks {}
 
 fn by_clipping(sections: [Section], weight: Weight) -> Curve? {
+  // Neither method borrows the other's answers, which would hide a disagreement.
+  claim never uses older.Older
+
   curve.trace(
     weight,
     angle => clipping.float(sections, weight.volume, angle) else fail Sinks {},
@@ -55,6 +75,8 @@ fn by_clipping(sections: [Section], weight: Weight) -> Curve? {
 }
 
 fn by_strips(sections: [Section], weight: Weight, strips: StripCount) -> Curve? {
+  claim never uses clipping.float
+
   strip_hull = StripHull.cut(sections, strips)
   bounds = bounds_of(sections)
   curve.trace(weight, angle => {
