@@ -7,6 +7,7 @@ pub const notice = "For study only. Don't use these results to load or operate a
 // line.
 pub fn page(paragraphs: [Text]) -> Text {
   claim result.starts_with(notice)
+  claim if paragraphs.last() is some(last) { result.ends_with("\n{last}") }
 
   var text = "{notice}\n"
   for paragraph in paragraphs { text.add("\n{paragraph}") }

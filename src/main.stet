@@ -64,7 +64,16 @@ fn exit_for(verdict: Verdict) -> Exit {
   }
 }
 
-fn read_plan(file: cli.File) -> Plan { plan.parse(io.read_text(file.path())) }
+fn read_plan(file: cli.File) -> Plan {
+  claim if succeeds {
+    any io.read_text(path) returned text {
+      path == file.path()
+        and any plan.parse(parsed) returned given { parsed == text and identical(given, result) }
+    }
+  }
+
+  plan.parse(io.read_text(file.path()))
+}
 
 fn compare(given: Plan, options: Compare) -> Answer {
   Compare { loads, seed, step, strips } = options
@@ -94,7 +103,40 @@ fn complain(exit: Exit, message: Str) -> u8 {
   io.report(exit.code, "righting: {system.unquoted_line(message)}")
 }
 
+// The exit codes that README.md promises for a verdict.
+spec fn is_code_for(code: u8, verdict: Verdict) -> Bool {
+  match verdict {
+    :pass => code == 0
+    :miss => code == 1
+    :only_clipping_passes | :only_strips_pass => code == 3
+  }
+}
+
+// Says that this plan was read from this file.
+spec fn was_read(file: cli.File, given: Plan) -> Bool {
+  any read_plan(from) returned parsed { identical(from, file) and identical(parsed, given) }
+}
+
+// Says that the file's plan was worked out, and that its verdict was both printed and exited with.
+spec fn gave_verdict(file: cli.File, options: Check, code: u8) -> Bool {
+  any study.run(given, strips) returned found {
+    was_read(file, given)
+      and strips == options.strips
+      and study.has_fair_verdict(found, given.limits)
+      and is_code_for(code, found.verdict())
+      and io.printed() is some(text)
+      and report.ends_in(text, found.verdict())
+  }
+}
+
 fn main() -> u8 {
+  // The codes 0, 1 and 3 always stand for the results, and never for an error.
+  claim if result is 0 | 1 | 3 {
+    any cli.read<Command> returned command {
+      if command is :check(file, options) { gave_verdict(file, options, result) }
+    }
+  }
+
   command = cli.read<Command>("righting") catch e { return cli.report(e) }
   done = answer(command) catch e {
     return match e {

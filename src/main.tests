@@ -1,7 +1,7 @@
 // These tests run the real main, with the real Rust, on a simulated machine.
 import server/scenarios { CommandResult, run_command }
-import ./hull { Point }
-import ./older { Contents, Older }
+import ./hull { Floating, Point }
+import ./older { Contents, Older, StripHull }
 
 const barge: Str = embed "../plans/barge.plan"
 const coaster: Str = embed "../plans/coaster.plan"
@@ -103,6 +103,23 @@ test "a wrong answer from Rust gives no report" with scenarios {
 
   message = "righting: the older module's table for ballast gives an impossible free surface\n"
   expect run_on(barge) == CommandResult { exit_code: 4, stderr: message }
+}
+
+test "a wrong answer from the strips gives no report" with scenarios {
+  StripHull.float.answer_next(Floating {
+    waterline: F64.nan(),
+    buoyancy: Point { y: 0.0, z: 1.25 },
+    waterplane_inertia: 3333.0,
+  })
+
+  message = "righting: the older module's strips give an impossible answer at 0 degrees\n"
+  expect run_on(barge, each("check plan", "compare plan"))
+    == CommandResult { exit_code: 4, stderr: message }
+}
+
+test "a wrong command line is refused" with scenarios {
+  outcome = run_on(barge, each("", "check plan --strips 0", "compare plan --loads 0"))
+  expect outcome.exit_code == 2 and outcome.stdout.is_empty()
 }
 
 test "an invented load keeps the plan's ship and limits" with scenarios {

@@ -10,7 +10,25 @@ import ./study { Outcome, Study }
 // The degrees from one row of the curve to the next.
 pub type Step = Int where 1 <= it <= last_angle
 
+// Says that a report's last line gives this verdict. The words are repeated here, so that a slip in
+// `conclusion` can't change the claims too.
+pub spec fn ends_in(text: [u8], verdict: Verdict) -> Bool {
+  match verdict {
+    :pass => text.ends_with("\nPASS: every limit is met, by both methods.\n")
+    :miss => text.ends_with("\nFAIL: both methods find a limit that isn't met.\n")
+    :only_clipping_passes => text.ends_with(
+      "\nNO PASS: THE METHODS DISAGREE. Clipping passes this load, and strips fail it.\n"
+    )
+    :only_strips_pass => text.ends_with(
+      "\nNO PASS: THE METHODS DISAGREE. Strips pass this load, and clipping fails it.\n"
+    )
+  }
+}
+
 pub fn write(found: Study, step: Step) -> Text {
+  claim result.starts_with(layout.notice)
+  claim ends_in(result, found.verdict())
+
   ship = found.loading.ship
   layout.page([
     "The {ship.name} is {ship.description}, in sea water and held on an even keel.\n",

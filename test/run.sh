@@ -23,6 +23,12 @@ expect_text() {
 expect_exit 0 check "$plans/barge.plan"
 diff "$here/barge.out" out
 
+# A pass that couldn't be printed doesn't exit with 0.
+code=0
+"$PROGRAM" check "$plans/barge.plan" > /dev/full 2> err || code=$?
+[ "$code" = 5 ] || { echo "expected exit code 5 for a full disk, but got $code"; exit 1; }
+expect_text err 'the report is incomplete'
+
 sed 's/^tank fresh-water .*/tank fresh-water 2.001/' "$plans/coaster.plan" > overfull.plan
 for command in 'check overfull.plan' 'compare overfull.plan' 'invent overfull.plan 1'; do
   expect_exit 2 $command
