@@ -129,12 +129,33 @@ spec fn gave_verdict(file: cli.File, options: Check, code: u8) -> Bool {
   }
 }
 
+// Says that the loads asked for were compared, and that any dispute was both printed and exited
+// with.
+spec fn gave_comparison(file: cli.File, options: Compare, code: u8) -> Bool {
+  any sweep.run(given, loads, seed, strips) returned swept {
+    was_read(file, given)
+      and (loads, seed, strips) == (options.loads, options.seed, options.strips)
+      and code == (if swept.methods_agree() { 0 } else { 3 })
+      and io.printed() is some(text)
+      and swept.is_told_in(text)
+  }
+}
+
 fn main() -> u8 {
   // The codes 0, 1 and 3 always stand for the results, and never for an error.
   claim if result is 0 | 1 | 3 {
     any cli.read<Command> returned command {
-      if command is :check(file, options) { gave_verdict(file, options, result) }
+      match command {
+        :check(file, options) => gave_verdict(file, options, result)
+        :compare(file, options) => gave_comparison(file, options, result)
+        :invent(file, _, _) => result == 0 and read_plan(file) returned _
+      }
     }
+  }
+
+  // Whatever the command, a split verdict on any load that it works out is never hidden.
+  claim if result is 0 | 1 {
+    every study.run returned found { not found.is_split() }
   }
 
   command = cli.read<Command>("righting") catch e { return cli.report(e) }

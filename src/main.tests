@@ -2,6 +2,7 @@
 import server/scenarios { CommandResult, run_command }
 import ./hull { Floating, Point }
 import ./older { Contents, Older, StripHull }
+import ./ships { Ship }
 
 const barge: Str = embed "../plans/barge.plan"
 const coaster: Str = embed "../plans/coaster.plan"
@@ -56,6 +57,15 @@ test "I'm told when only clipping passes a load" with scenarios {
 
 test "I'm told when only the strips pass a load" with scenarios {
   outcome = run_on("{coaster}limit gm >= 1.13")
+  expect outcome.exit_code == 3
+  expect outcome.stdout.ends_with("DISAGREE. Strips pass this load, and clipping fails it.\n")
+}
+
+test "I'm told when she sinks by one method and passes by the other" with scenarios {
+  // One strip makes each section a box, which holds more than the hull does.
+  soundings = Ship.coaster.tanks().map(tank => "tank {tank.name} 0\n").join("")
+  overloaded = "ship coaster\ncargo ore 2500 1\n{soundings}limit draft <= 9"
+  outcome = run_on(overloaded, "check plan --strips 1")
   expect outcome.exit_code == 3
   expect outcome.stdout.ends_with("DISAGREE. Strips pass this load, and clipping fails it.\n")
 }

@@ -16,6 +16,8 @@ pub data Study { loading: Loading, by_clipping: Outcome, by_strips: Outcome }
 
 pub fn Study.verdict(self) -> Verdict { limits.verdict(@by_clipping.findings, @by_strips.findings) }
 
+pub spec fn Study.is_split(self) -> Bool { @verdict() is :only_clipping_passes | :only_strips_pass }
+
 pub data WrongStrips { angle: F64 }
 
 // Says that the verdict is right for the two unrounded curves. A method passes a load only if its

@@ -1,6 +1,6 @@
 // Runs both methods across many invented loads, and reports where they differ.
 import unicode
-import ./curve { last_angle }
+import ./curve { Curve, Degrees, last_angle }
 import ./gaps
 import ./invented
 import ./layout { labelled, millimetres }
@@ -11,7 +11,7 @@ import ./report { Step }
 import ./study { Study }
 
 // The gaps at one angle of heel, over all the loads.
-data AngleGaps { total: F64 = 0.0, widest: F64 = 0.0, widest_load: Int = 1, parted: Int = 0 }
+data AngleGaps { total: F64 = 0.0, widest: F64 = 0.0, widest_load: Int = 1, parted: Size = 0 }
 
 // A load that one method passes and the other fails, with the limits that they differ on.
 data Dispute { load: Int, verdict: Verdict, limits: List<Text> }
@@ -23,21 +23,77 @@ pub type Sweep {
   failed: Int = 0,
   disputes: List<Dispute> = [],
 }
+  claim @angles.size == last_angle + 1
+
+spec fn Sweep.has_parted(self) -> Bool {
+  any here in @angles { here.parted > 0 }
+}
+
+// Says that the two levers are more than 2 mm apart at some whole degree.
+spec fn curves_part(found: Study) -> Bool {
+  found.by_clipping.curve is some(clipped)
+    and found.by_strips.curve is some(stripped)
+    and any angle in 0..last_angle + 1 { part_at(clipped, stripped, angle) }
+}
+
+spec fn part_at(clipped: Curve, stripped: Curve, angle: Degrees) -> Bool {
+  not ((stripped.lever(angle) - clipped.lever(angle)).abs() <= 0.002)
+}
+
+// Says that this load of the series was worked out, with the plan's limits.
+spec fn was_studied(given: Plan, seed: Int, load: Int, strips: StripCount) -> Bool {
+  any study_load(from, series, number, count) returned found {
+    identical(from, given)
+      and series == seed
+      and number == load
+      and count == strips
+      and study.has_fair_verdict(found, given.limits)
+  }
+}
+
+pub spec fn Sweep.disputes_load(self, load: Int, verdict: Verdict) -> Bool {
+  any dispute in @disputes { dispute.load == load and dispute.verdict == verdict }
+}
 
 pub fn run(given: Plan, loads: Size, seed: Int, strips: StripCount) -> Sweep {
   claim if succeeds {
     result.passed + result.failed + result.disputes.size == loads
   }
 
+  claim if succeeds {
+    every load in 1..loads + 1 { was_studied(given, seed, load, strips) }
+  }
+
+  // **If the methods disagree, I'm told** on which load, and which of them passed it.
+  claim if succeeds {
+    every study_load(_, _, load, _) returned found {
+      if found.is_split() { result.disputes_load(load, found.verdict()) }
+    }
+  }
+
+  claim if succeeds {
+    result.methods_agree()
+      == every study.run returned found { not found.is_split() and not curves_part(found) }
+  }
+
   var sweep = Sweep {}
   for done in 0..loads {
+    invariant sweep.disputes.is_empty() == every study.run returned found { not found.is_split() }
+    invariant sweep.has_parted() == any study.run returned found { curves_part(found) }
+
     number = done + 1
-    found = study.run(invented.load(given, seed, number), strips)
+    found = study_load(given, seed, number, strips)
     sweep.add_verdict(number, found)
     sweep.add_gaps(number, found)
   }
 
   sweep
+}
+
+fn study_load(given: Plan, seed: Int, number: Int, strips: StripCount) -> Study {
+  claim if succeeds { study.has_fair_verdict(result, given.limits) }
+
+  study.run(invented.load(given, seed, number), strips)
 }
 
 fn Sweep.add_verdict(edit self, load: Int, found: Study) {
@@ -62,9 +118,17 @@ fn Sweep.add_verdict(edit self, load: Int, found: Study) {
 }
 
 fn Sweep.add_gaps(edit self, load: Int, found: Study) {
+  claim @has_parted() == ((old self).has_parted() or curves_part(found))
+
   (some(clipped), some(stripped)) = (found.by_clipping.curve, found.by_strips.curve) else return
   @compared += 1
   for angle, size in gaps.sizes(clipped, stripped) {
+    invariant @angles.size == last_angle + 1
+    invariant every i in 0..last_angle + 1 {
+      (@angles[i].parted > 0)
+        == ((old @angles)[i].parted > 0 or (i < angle and part_at(clipped, stripped, i)))
+    }
+
     edit here = @angles[angle]
     here.total += size
     if gaps.is_parted(size) { here.parted += 1 }
@@ -76,12 +140,27 @@ fn Sweep.add_gaps(edit self, load: Int, found: Study) {
 }
 
 pub fn Sweep.methods_agree(self) -> Bool {
-  claim if result { @disputes.is_empty() }
+  claim result == (@disputes.is_empty() and not @has_parted())
 
   @disputes.is_empty() and @angles.all(here => here.parted == 0)
 }
 
+// Says that a report names each disputed load, and says which method passed it.
+pub spec fn Sweep.is_told_in(self, text: [u8]) -> Bool {
+  every dispute in @disputes { text.contains(dispute.lines()) }
+}
+
+fn Dispute.lines(self) -> Text {
+  claim result.starts_with("Load {@load}, on ")
+  claim result.ends_with("  {report.conclusion(@verdict)}\n")
+
+  "Load {@load}, on {@limits.join(" and ")}:\n  {report.conclusion(@verdict)}\n"
+}
+
 pub fn Sweep.write(self, heading: Str, step: Step) -> Text {
+  claim result.starts_with(layout.notice)
+  claim @is_told_in(result)
+
   layout.page(["{heading}\n", @gap_table(step), @verdicts()])
 }
 
@@ -104,16 +183,14 @@ fn Sweep.gap_table(self, step: Step) -> Text {
 }
 
 fn Sweep.verdicts(self) -> Text {
+  claim @is_told_in(result)
+
   var text = labelled([
     ["Both methods pass", "{@passed}"],
     ["Both methods fail", "{@failed}"],
     ["The methods disagree", "{@disputes.size}"],
   ])
 
-  for dispute in @disputes {
-    text.add("Load {dispute.load}, on {dispute.limits.join(" and ")}:\n")
-    text.add("  {report.conclusion(dispute.verdict)}\n")
-  }
-
+  for dispute in @disputes { text.add(dispute.lines()) }
   text
 }

@@ -1,4 +1,5 @@
 import ./limits { Limit }
+import ./loading { Cargo }
 
 // Four strips lose a sixteenth of BM, so they fail some loads that clipping passes.
 fn barge() -> Plan {
@@ -36,4 +37,13 @@ test "a sweep says the same as studying each load by itself" {
 test "curves that part are a disagreement, even if no verdict is split" {
   swept = run(Plan { ship: :barge, limits: [Limit { measure: :draft, bound: 9 }] }, 1, 1, 10)
   expect swept.disputes.is_empty() and not swept.methods_agree()
+}
+
+test "a load that sinks is counted, though it has no curves to compare" {
+  found = study.run(Plan { ..barge(), cargo: [Cargo { name: "ore", tonnes: 2000, height: 1 }] })
+  var swept = Sweep {}
+  swept.add_verdict(1, found)
+  swept.add_gaps(1, found)
+  expect swept.failed == 1 and swept.compared == 0 and swept.methods_agree()
+  expect swept.write("", 5).contains("No load floats by both methods")
 }
