@@ -18,9 +18,37 @@ pub data Cargo { name: Text, tonnes: CargoTonnes, height: Height, offset: Offset
 // One line of the table of weights. A free surface moment is in tonne-metres.
 pub data Item { name: Text, tonnes: F64, centre: Point, free_surface_moment: F64 = 0.0 }
 
-pub data Loading { ship: Ship, items: List<Item> }
+pub type Loading { pub readonly ship: Ship, pub readonly items: List<Item> }
+  // No free surface offsets another.
+  claim every item in @items { item.free_surface_moment >= 0.0 }
+
+// The bound is below the least that a slack tank can give, and keeps a proof clear of underflow.
+pub spec fn Loading.has_free_surface(self) -> Bool {
+  any item in @items { item.free_surface_moment >= 0.0004 }
+}
 
 pub fn weigh(ship: Ship, cargo: [Cargo], soundings: [Sounding]) -> Loading {
+  claim if succeeds {
+    result.ship == ship and result.items.size == 1 + cargo.size + soundings.size
+  }
+
+  // Each tank has its own line, with the free surface that was read for its sounding.
+  claim if succeeds {
+    every i in 0..soundings.size {
+      any Reading.take_at(_, asked) returned reading {
+        identical(asked, soundings[i])
+          and identical(
+            result.items[1 + cargo.size + i].free_surface_moment,
+            reading.contents.surface_inertia * asked.tank.density,
+          )
+      }
+    }
+  }
+
+  claim if succeeds and any sounding in soundings { sounding.is_slack() } {
+    result.has_free_surface()
+  }
+
   light = Item {
     name: "light ship",
     tonnes: ship.light_tonnes,
@@ -28,7 +56,13 @@ pub fn weigh(ship: Ship, cargo: [Cargo], soundings: [Sounding]) -> Loading {
   }
 
   var items = [light] + cargo.map(cargo_item)
-  for sounding in soundings { items.push(tank_item(Reading.take_at(ship, sounding))) }
+  for at, sounding in soundings {
+    invariant every i in 0..at {
+      if soundings[i].is_slack() { items[1 + cargo.size + i].free_surface_moment >= 0.0004 }
+    }
+
+    items.push(tank_item(Reading.take_at(ship, sounding)))
+  }
 
   Loading { ship, items }
 }
@@ -39,6 +73,12 @@ fn cargo_item(cargo: Cargo) -> Item {
 }
 
 fn tank_item(reading: Reading) -> Item {
+  claim identical(
+    result.free_surface_moment,
+    reading.contents.surface_inertia * reading.tank.density,
+  )
+  claim if 0 < reading.sounding < reading.tank.depth { result.free_surface_moment >= 0.0004 }
+
   Item {
     name: "{reading.tank.name} at {reading.sounding} m",
     tonnes: reading.contents.volume * reading.tank.density,
@@ -48,6 +88,11 @@ fn tank_item(reading: Reading) -> Item {
 }
 
 pub fn Loading.total(self) -> Item {
+  claim identical(result.free_surface_moment, @items.sum(item => item.free_surface_moment))
+  claim result.free_surface_moment >= 0.0
+  claim every item in @items { result.free_surface_moment >= item.free_surface_moment }
+  claim result.tonnes > 0.0
+
   var mass = Moments {}
   for item in @items { mass.add(Moments.at(item.centre, item.tonnes)) }
   free_surface_moment = @items.sum(item => item.free_surface_moment)
@@ -58,9 +103,32 @@ pub fn Loading.total(self) -> Item {
 pub fn Item.free_surface_correction(self) -> F64 { @free_surface_moment / @tonnes }
 
 pub fn Loading.weight(self) -> Weight {
+  spec solid = @total()
+  claim identical(result.gravity.z, solid.centre.z + solid.free_surface_moment / solid.tonnes)
+
+  // **A free surface always counts against me.** Under a far greater weight, which would sink
+  // either ship, the rise could be too small for a float to hold.
+  claim not (result.gravity.z < solid.centre.z)
+  claim if @has_free_surface() and solid.tonnes <= 10_000.0 and solid.centre.z.abs() <= 1000.0 {
+    result.gravity.z > solid.centre.z
+  }
+
   total = @total()
+  proof is_raised(total.centre.z, total.free_surface_moment, total.tonnes)
   Weight {
     volume: total.tonnes / sea_water,
     gravity: Point { y: total.centre.y, z: total.centre.z + total.free_surface_correction() },
+  }
+}
+
+proof fn is_raised(height: F64, moment: F64, tonnes: F64) {
+  claim if moment >= 0.0004 and 0.0 < tonnes <= 10_000.0 and height.abs() <= 1000.0 {
+    height + moment / tonnes > height
+  }
+
+  if moment >= 0.0004 and 0.0 < tonnes <= 10_000.0 and height.abs() <= 1000.0 {
+    prove moment / tonnes >= 0.0004 / 10_000.0
+    prove height + moment / tonnes >= height + 3e-8
+    prove height + 3e-8 > height
   }
 }

@@ -9,7 +9,8 @@ pub table Ship | light_tonnes: F64 | light_height: F64 | description: Str {
   coaster      | 520.0             | 4.1               | "a flush-decked cargo ship, 60 by 11 by 5.5 m"
 }
 
-// Densities are in tonnes to the cubic metre.
+// Densities are in tonnes to the cubic metre. The range only has to hold the liquids below.
+pub type Density = F64 where 0.5 <= it <= 2.0
 pub const sea_water = 1.025
 const fresh_water = 1.0
 const diesel = 0.85
@@ -44,7 +45,7 @@ pub fn Span.middle(self) -> F64 { (@from + @to) / 2.0 }
 // A tank has flat sides, and is no narrower at its top than at its bottom.
 pub data Tank {
   name: Text,
-  density: F64,
+  density: Density,
   length: F64,
   floor: F64,     // the bottom's height above the keel
   depth: Metres,  // its table runs from 0 to this

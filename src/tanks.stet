@@ -7,6 +7,8 @@ import ./ships { Metres, Ship, Span, Tank }
 pub type Sounding { pub readonly tank: Tank, pub readonly metres: Metres }
   claim 0 <= @metres <= @tank.depth
 
+pub spec fn Sounding.is_slack(self) -> Bool { 0 < @metres < @tank.depth }
+
 pub data OutsideTable { tank: Text, sounding: Metres, depth: Metres }
 
 pub fn Sounding.new(tank: Tank, metres: Metres) -> Sounding {
@@ -29,7 +31,7 @@ pub type Reading {
   claim fault_in(@contents, @tank, @sounding) is none
   // No tank takes weight off the ship, and no free surface steadies her or goes uncounted.
   claim @contents.volume >= 0.0 and @contents.surface_inertia >= 0.0
-  claim if 0 < @sounding < @tank.depth { @contents.surface_inertia > 0.0 }
+  claim if 0 < @sounding < @tank.depth { @contents.surface_inertia >= 0.001 }
 
 pub data WrongAnswer { tank: Text, fault: Fault }
 
@@ -77,7 +79,7 @@ fn fault_in(contents: Contents, tank: Tank, sounding: Metres) -> Fault? {
   if not is_between(centre.y, tank.bottom.middle(), tank.top.middle()) { return :centre }
 
   surface_fits = if 0 < sounding < tank.depth {
-    surface_inertia > 0.0
+    surface_inertia >= table_rounding
       and is_between(surface_inertia, inertia(tank, tank.bottom), inertia(tank, tank.top))
   } else {
     surface_inertia == 0.0

@@ -79,6 +79,11 @@ test "a wrong free surface is caught" {
   expect_fault(Contents { ..half_full, surface_inertia }, 1, :surface)
 }
 
+test "a free surface that's too small to count is caught, however narrow the tank's bottom" {
+  vee = Tank { ..Ship.barge.tanks()[0], bottom: Span { from: 0.0, to: 0.0 } }
+  expect fault_in(Contents { ..half_full, surface_inertia: 1e-300 }, vee, 1) == :surface
+}
+
 test "a free surface in a full tank is caught" {
   expect_fault(
     Contents { ..half_full, volume: 120.0, centre: Point { y: 0.0, z: 1.0 } },
