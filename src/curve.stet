@@ -38,8 +38,28 @@ pub fn Curve.area(self, from: Degrees, to: Degrees) -> F64 {
   @whole_degrees[to].separation - @whole_degrees[from].separation
 }
 
+// Says that the GM, and the lever at every whole degree, were taken about this centre of gravity.
+// The areas come from the same samples.
+pub spec fn Curve.is_for(self, weight: Weight) -> Bool {
+  (any metacentre(_, volume) returned height {
+    identical(volume, weight.volume) and identical(@gm, height - weight.gravity.z)
+  })
+    and every angle in 0..last_angle + 1 {
+      any sample(gravity, heel, _) returned found {
+        identical(gravity.z, weight.gravity.z)
+          and heel == F64(angle)
+          and identical(@whole_degrees[angle], found)
+      }
+    }
+}
+
 // Heels her toward the side that she lists to, where the levers are shorter.
 pub fn trace<E>(weight: Weight, float_at: fn(F64) -> Floating fails E) -> Curve {
+  claim if succeeds { result.is_for(weight) }
+
+  // The searches between whole degrees use the same centre of gravity too.
+  claim before sample(gravity, _, _) { identical(gravity.z, weight.gravity.z) }
+
   gravity = Point { y: weight.gravity.y.abs(), z: weight.gravity.z }
   var whole_degrees = List<Sample>()
   for angle in 0..=last_angle {
@@ -49,10 +69,15 @@ pub fn trace<E>(weight: Weight, float_at: fn(F64) -> Floating fails E) -> Curve 
   upright = float_at(0.0)
   Curve {
     draft: upright.waterline,
-    gm: upright.buoyancy.z + upright.waterplane_inertia / weight.volume - gravity.z,
+    gm: metacentre(upright, weight.volume) - gravity.z,
     landmarks: find_landmarks(whole_degrees, angle => sample(gravity, angle, float_at(angle))),
     whole_degrees,
   }
+}
+
+// The metacentre's height above the keel.
+fn metacentre(upright: Floating, volume: F64) -> F64 {
+  upright.buoyancy.z + upright.waterplane_inertia / volume
 }
 
 fn sample(gravity: Point, angle: F64, floating: Floating) -> Sample {

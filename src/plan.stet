@@ -29,6 +29,15 @@ pub fn parse(text: Str) -> Plan {
   // One sounding outside its table is enough to refuse the whole plan.
   claim if succeeds { Sounding.new never failed }
 
+  // No free surface hides in a tank that's left out, and no plan passes for want of a limit.
+  claim if succeeds {
+    every tank in result.ship.tanks() {
+      any sounding in result.soundings { sounding.tank.name == tank.name }
+    }
+  }
+
+  claim if succeeds { not result.limits.is_empty() }
+
   var so_far: Plan? = none
   for index, line in text.trim_prefix("\u{feff}").lines() {
     words = line.cut('#').0.words().list()

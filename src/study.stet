@@ -41,13 +41,27 @@ pub fn run(given: Plan, strips: StripCount = usual_strips) -> Study {
       and are_findings_of(result.by_strips.findings, given.limits, result.by_strips.curve)
   }
 
+  // The whole plan is weighed, and both methods are given that weight with its free surfaces.
   claim if succeeds {
-    any by_clipping returned clipped { identical(clipped, result.by_clipping.curve) }
+    any loading.weigh(ship, cargo, soundings) returned loaded {
+      ship == given.ship
+        and identical(cargo, given.cargo)
+        and identical(soundings, given.soundings)
+        and identical(loaded, result.loading)
+    }
   }
 
   claim if succeeds {
-    any by_strips(_, _, count) returned stripped {
-      count == strips and identical(stripped, result.by_strips.curve)
+    any by_clipping(_, weight) returned clipped {
+      identical(weight, result.loading.weight()) and identical(clipped, result.by_clipping.curve)
+    }
+  }
+
+  claim if succeeds {
+    any by_strips(_, weight, count) returned stripped {
+      identical(weight, result.loading.weight())
+        and count == strips
+        and identical(stripped, result.by_strips.curve)
     }
   }
 
@@ -67,6 +81,7 @@ data Sinks {}
 fn by_clipping(sections: [Section], weight: Weight) -> Curve? {
   // Neither method borrows the other's answers, which would hide a disagreement.
   claim never uses older.Older
+  claim if result is some(righting) { righting.is_for(weight) }
 
   curve.trace(
     weight,
@@ -78,6 +93,7 @@ fn by_clipping(sections: [Section], weight: Weight) -> Curve? {
 
 fn by_strips(sections: [Section], weight: Weight, strips: StripCount) -> Curve? {
   claim never uses clipping.float
+  claim if succeeds and result is some(righting) { righting.is_for(weight) }
 
   strip_hull = StripHull.cut(sections, strips)
   bounds = bounds_of(sections)

@@ -1,4 +1,5 @@
 import ./hull { Point }
+import ./invented
 import ./older { Older }
 import ./ships { Ship }
 
@@ -54,6 +55,29 @@ test "a limit between the two methods' answers splits the verdict" {
   expect barge_with("gm >= 1.4382").verdict() == :pass
   expect barge_with("gm >= 1.4383").verdict() == :only_clipping_passes
   expect barge_with("gm >= 1.4384").verdict() == :miss
+}
+
+test "by both methods, free surfaces take their rise off GM, and shorten every lever" {
+  given = invented.load(Plan { ship: each(Ship.all) }, 1, each(1..=8))
+  found = run(given, 20)
+  total = found.loading.total()
+  rise = total.free_surface_moment / total.tonnes
+  expect (rise > 0.0) == given.soundings.any(each_one => 0 < each_one.metres < each_one.tank.depth)
+
+  // This is the same load with its liquids frozen.
+  frozen = Weight { volume: total.tonnes / 1.025, gravity: total.centre }
+  for (outcome, if_frozen) in [
+    (found.by_clipping, by_clipping(given.ship.sections(), frozen)),
+    (found.by_strips, by_strips(given.ship.sections(), frozen, 20)),
+  ] {
+    (slack, solid) = (curve_in(outcome), if_frozen else panic("she sank"))
+    expect slack.draft == solid.draft and slack.gm.is_near(solid.gm - rise, 1e-12)
+    for angle in 0..=80 {
+      heel = F64(angle).to_radians()
+      expect slack.lever(angle).is_near(solid.lever(angle) - rise * heel.sin(), 1e-12)
+      expect slack.area(0, angle).is_near(solid.area(0, angle) - rise * (1.0 - heel.cos()), 1e-12)
+    }
+  }
 }
 
 test "a ship that sinks or capsizes doesn't pass" {
