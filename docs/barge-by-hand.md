@@ -33,3 +33,57 @@ At 45°, GZ is (2.29167 − 1.06167) / √2 = **0.8697 m**.
 | GZ, m | 0.2588 | 0.5675 | 0.9405 | 0.9547 | 0.7508 | 0.4484 | 0.0970 | −0.2746 |
 
 The same formula peaks at **0.9885 m at 35.01°**, and comes back to zero at **72.64°**.
+
+# Light, deep and listed
+At half depth the waterline never leaves the middle of the section, so the load above doesn't try the search for it. These do. They are plans/barge-light.plan, plans/barge-deep.plan and plans/barge-listed.plan.
+
+## Upright
+| | Light | Deep | Listed |
+|-|-:|-:|-:|
+| Light ship, tonnes at height | 307.5 at 2.5 | 307.5 at 2.5 | 307.5 at 2.5 |
+| Cargo | 41 at 5 | 1209.5 at 2.5 | 440.75 at 3 |
+| Crane, 5 m to port | | | 41 at 6 |
+| Ballast | 61.5 at 0.5 | 123 at 1, pressed up | 30.75 at 0.25 |
+| Tonnes | 410 | 1640 | 820 |
+| Moment, t·m | 1004.5 | 3915.5 | 2344.6875 |
+| Free surface moment, t·m | 128.125 | 0 | 128.125 |
+| KG, both moments over the tonnes | 2.7625 | 2.3875 | 3.015625 |
+| e, the centre of gravity's offset | 0 | 0 | 41 × 5 / 820 = 0.25 |
+| **Draft** T, tonnes / 410 | **1** | **4** | **2** |
+| BM, 100 / 12T | 8.3333 | 2.0833 | 4.1667 |
+| **GM**, T / 2 + BM − KG | **6.0708** | **1.6958** | **2.1510** |
+
+## At any draft and heel
+The wet part of the section keeps its area, A = 10T. So its centre, y to the low side and z above the keel, comes from its shape with no search. Let t = tan φ, and let S be the smaller of the wet area A and the dry area 50 − A.
+
+1. **The water meets both sides,** up to t = S / 50. Then y = BM t and z = T / 2 + BM t² / 2.
+2. **S is a triangle in a corner,** up to t = 12.5 / S. Its sides are b = √(2S / t) across and h = b t upright.
+   - Below half depth it's the wet part, in the low bilge: y = 5 − b / 3 and z = h / 3.
+   - Above half depth it's the dry part, under the high edge of the deck, and comes off the whole section: y = S (5 − b / 3) / A and z = (125 − S (5 − h / 3)) / A.
+3. **The water meets the deck and the bottom.** The wet part is a trapezium of mean width w = A / 5: y = 5 − w / 2 − 25 / (24 w t²) and z = 2.5 − 25 / (12 w t).
+
+Then, heeling toward the load:
+
+    GZ = (y − e) cos φ − (KG − z) sin φ
+
+| Load | Heel | Shape | y | z | GZ, m |
+|-|-:|-|-:|-:|-:|
+| Light | 10° | 1 | 1.46939 | 0.62955 | **1.0767** |
+| | 30° | 2, from 11.31° | 3.03811 | 1.13270 | **1.8162** |
+| | 60° | 3, from 51.34° | 3.82639 | 1.89859 | **1.1650** |
+| Deep | 10° | 1 | 0.36735 | 2.03239 | **0.3001** |
+| | 30° | 2, from 11.31° | 0.75953 | 2.15817 | **0.5431** |
+| | 60° | 3, from 51.34° | 0.95660 | 2.34965 | **0.4455** |
+| Listed | 10° | 1 | 0.73470 | 1.06477 | **0.1386** |
+| | 30° | 2, from 21.80° | 2.22547 | 1.60187 | **1.0039** |
+| | 60° | 3, from 32.01° | 2.91319 | 2.19930 | **0.6246** |
+
+The listed load rests where t (GM + BM t² / 2) = e, so t = 0.11476. The other figures here come from stepping the formula for GZ by a ten-thousandth of a degree, with none of the program's code.
+
+| | Light | Deep | Listed |
+|-|-:|-:|-:|
+| List | 0° | 0° | 6.547°, to port |
+| Largest lever, m | 1.82344 | 0.54493 | 1.10383 |
+| At | 27.445° | 32.862° | 37.255° |
+| Vanishes | beyond 80° | beyond 80° | 76.896° |
+| Area from 0° to 30°, m·rad | 0.66801 | 0.19087 | 0.19646 |

@@ -1,0 +1,132 @@
+// Checks the barge against the second half of docs/barge-by-hand.md. The formulas here share no
+// code with the program, and need no search for a waterline.
+import ./curve { Curve }
+import ./plan
+import ./study { Outcome }
+
+const light: Str = embed "../plans/barge-light.plan"
+const deep: Str = embed "../plans/barge-deep.plan"
+const listed: Str = embed "../plans/barge-listed.plan"
+
+data ByHand { draft: F64, kg: F64, offset: F64 = 0.0 }
+
+fn ByHand.bm(self) -> F64 { 100.0 / (12.0 * @draft) }
+fn ByHand.gm(self) -> F64 { @draft / 2.0 + @bm() - @kg }
+
+// The centre of buoyancy, to the low side and above the keel. `t` is the tangent of the heel.
+fn ByHand.buoyancy(self, t: F64) -> (F64, F64) {
+  wet = 10.0 * @draft
+  smaller = min(wet, 50.0 - wet)
+  if t <= smaller / 50.0 { return (@bm() * t, @draft / 2.0 + @bm() * t * t / 2.0) }
+  if t <= 12.5 / smaller {
+    b = (2.0 * smaller / t).sqrt()
+    h = b * t
+    if wet <= 25.0 { return (5.0 - b / 3.0, h / 3.0) }
+    return (smaller * (5.0 - b / 3.0) / wet, (125.0 - smaller * (5.0 - h / 3.0)) / wet)
+  }
+
+  w = wet / 5.0
+  (5.0 - w / 2.0 - 25.0 / (24.0 * w * t * t), 2.5 - 25.0 / (12.0 * w * t))
+}
+
+fn ByHand.lever(self, degrees: F64) -> F64 {
+  heel = degrees.to_radians()
+  (y, z) = @buoyancy(heel.tan())
+  (y - @offset) * heel.cos() - (@kg - z) * heel.sin()
+}
+
+// The area over the degree that ends at `degrees`, by Simpson's rule.
+fn ByHand.area_up_to(self, degrees: Int) -> F64 {
+  var sum = 0.0
+  for step in 0..100 {
+    from = F64(degrees - 1) + F64(step) / 100.0
+    sum += @lever(from) + 4.0 * @lever(from + 0.005) + @lever(from + 0.01)
+  }
+
+  (sum / 600.0).to_radians()
+}
+
+fn curve_in(outcome: Outcome) -> Curve { outcome.curve else panic("she sank") }
+
+fn expect_match(text: Str, hand: ByHand) {
+  found = study.run(plan.parse(text))
+  (clipped, stripped) = (curve_in(found.by_clipping), curve_in(found.by_strips))
+  expect clipped.draft.is_near(hand.draft, 1e-9) and clipped.gm.is_near(hand.gm(), 1e-9)
+  expect stripped.draft.is_near(hand.draft, 1e-9) and stripped.gm.is_near(hand.gm(), 0.002)
+  var area = 0.0
+  for angle in 0..=80 {
+    expect clipped.lever(angle).is_near(hand.lever(F64(angle)), 1e-9)
+    expect stripped.lever(angle).is_near(hand.lever(F64(angle)), 0.002)
+    if angle > 0 { area += hand.area_up_to(angle) }
+    expect clipped.area(0, angle).is_near(area, 1e-9)
+  }
+}
+
+test "a light, a deep and a listed barge match the formulas at every degree" {
+  (text, hand) = each(
+    (light, ByHand { draft: 1.0, kg: 2.7625 }),
+    (deep, ByHand { draft: 4.0, kg: 2.3875 }),
+    (listed, ByHand { draft: 2.0, kg: 3.015625, offset: 0.25 }),
+  )
+
+  expect_match(text, hand)
+}
+
+// From light ship to within a kilogram of sinking, if the tank is full.
+type Kilograms = Int where 0 <= it < 1_619_500
+type Millimetres = Int where 0 <= it <= 100_000
+type Level = Int where 0 <= it <= 2000
+
+test "any load that floats matches the formulas at every degree" (
+  kilograms: Kilograms,
+  up: Millimetres,
+  across: Millimetres,
+  is_to_port: Bool,
+  level: Level,
+) {
+  (cargo, height, offset) = (F64(kilograms) / 1000.0, F64(up) / 1000.0, F64(across) / 1000.0)
+  sounding = F64(level) / 1000.0
+  ballast = 12.0 * 5.0 * sounding * 1.025
+  free_surface = if 0 < level < 2000 { 128.125 } else { 0.0 }
+  tonnes = 307.5 + cargo + ballast
+  moment = 307.5 * 2.5 + cargo * height + ballast * sounding / 2.0 + free_surface
+  side = if is_to_port { "-" } else { "" }
+  expect_match(
+    "ship barge\ncargo ore {cargo} {height} {side}{offset}\ntank ballast {sounding}\nlimit gm >= 0",
+    ByHand { draft: tonnes / 410.0, kg: moment / tonnes, offset: cargo * offset / tonnes },
+  )
+}
+
+test "each figure that's worked by hand is met just inside it, and missed just outside" {
+  (text, limit, met, missed) = each(
+    (light, "draft <=", "1.0001", "0.9999"),
+    (light, "gm >=", "6.0708", "6.0709"),
+    (light, "gz 10 >=", "1.0766", "1.0767"),
+    (light, "gz 30 >=", "1.8161", "1.8162"),
+    (light, "gz 60 >=", "1.1650", "1.1651"),
+    (light, "max-gz >=", "1.8234", "1.8235"),
+    (light, "peak-angle >=", "27.442", "27.4451"),
+    (light, "area 0 30 >=", "0.6680", "0.6681"),
+    (deep, "draft <=", "4.0001", "3.9999"),
+    (deep, "gm >=", "1.6958", "1.6959"),
+    (deep, "gz 10 >=", "0.3001", "0.3002"),
+    (deep, "gz 30 >=", "0.5431", "0.5432"),
+    (deep, "gz 60 >=", "0.4455", "0.4456"),
+    (deep, "max-gz >=", "0.5449", "0.5450"),
+    (deep, "peak-angle >=", "32.859", "32.8624"),
+    (deep, "area 0 30 >=", "0.1908", "0.1909"),
+    (listed, "draft <=", "2.0001", "1.9999"),
+    (listed, "gm >=", "2.1510", "2.1511"),
+    (listed, "list <=", "6.548", "6.5465"),
+    (listed, "gz 10 >=", "0.1385", "0.1386"),
+    (listed, "gz 30 >=", "1.0039", "1.0040"),
+    (listed, "gz 60 >=", "0.6246", "0.6247"),
+    (listed, "max-gz >=", "1.1038", "1.1039"),
+    (listed, "peak-angle >=", "37.252", "37.2553"),
+    (listed, "vanishing-angle >=", "76.894", "76.896"),
+    (listed, "area 0 30 >=", "0.1964", "0.1965"),
+  )
+
+  found = study.run(plan.parse("{text}limit {limit} {met}\nlimit {limit} {missed}"))
+  expect found.by_clipping.findings.map(finding => finding.is_met) == [true, true, true, false]
+}
