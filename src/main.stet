@@ -12,6 +12,16 @@ import ./study
 import ./sweep
 import ./tanks
 
+// **Every report says that it's for study only,** and nothing but help is printed any other way.
+claim before io.write_stdout(text) {
+  text.starts_with("For study only.") or text.starts_with("# For study only.")
+}
+
+claim never uses Stdout except [io.write_stdout, cli.read, cli.report]
+
+// **Nothing that Rust says about a tank is used unchecked,** since only the check may ask it.
+claim never uses older.Older.tank_contents except [tanks.Reading.take_at]
+
 // Works out a ship's righting curve for a loading plan. For study only.
 type Command =
   | check(plan: cli.File, Check)  // judge a plan by its limits, using both methods

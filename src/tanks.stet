@@ -47,6 +47,16 @@ pub fn Reading.take_at(ship: Ship, sounding: Sounding) -> Reading {
     result.sounding == sounding.metres and identical(result.tank, sounding.tank)
   }
 
+  // The contents are Rust's answer for this very tank and sounding.
+  claim if succeeds {
+    any Older.tank_contents(ship_name, tank_name, millimetres) returned some(answer) {
+      ship_name == ship.name
+        and tank_name == sounding.tank.name
+        and millimetres == sounding.metres.units
+        and identical(answer, result.contents)
+    }
+  }
+
   Sounding { tank, metres } = sounding
   contents = Older.tank_contents(ship.name, tank.name, metres.units)
     else fail WrongAnswer { tank: tank.name, fault: :no_answer }

@@ -92,4 +92,23 @@ test "a free surface in a full tank is caught" {
   )
 }
 
+test "a tapered tank's answer is accepted just inside each bound, and caught just outside" {
+  // At 2 m, the two boxes are 1.6 and 2.2 m broad and 5 m long, on a floor that's 1 m up.
+  fuel = Ship.coaster.tanks().first_where(tank => tank.name == "fuel-port") else panic("no tank")
+  fair = Contents { volume: 18.0, centre: Point { y: -3.404, z: 2.037 }, surface_inertia: 3.333 }
+  (past, is_caught) = each((0.0, false), (0.002, true))
+  (answer, fault) = each(
+    (Contents { ..fair, volume: 16.0 - past }, Fault.volume),
+    (Contents { ..fair, volume: 22.0 + past }, Fault.volume),
+    (Contents { ..fair, centre: Point { y: -3.3 + past, z: 2.037 } }, Fault.centre),
+    (Contents { ..fair, centre: Point { y: -3.6 - past, z: 2.037 } }, Fault.centre),
+    (Contents { ..fair, centre: Point { y: -3.404, z: 2.0 - past } }, Fault.centre),
+    (Contents { ..fair, centre: Point { y: -3.404, z: 2.333 + past } }, Fault.centre),
+    (Contents { ..fair, surface_inertia: 1.707 - past }, Fault.surface),
+    (Contents { ..fair, surface_inertia: 4.437 + past }, Fault.surface),
+  )
+
+  expect fault_in(answer, fuel, 2) == if is_caught { some(fault) } else { none }
+}
+
 test "a missing answer isn't blamed on the sounding" { expect_fault(none, 1, :no_answer) }
