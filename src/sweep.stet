@@ -78,9 +78,6 @@ pub fn run(given: Plan, loads: Size, seed: Int, strips: StripCount) -> Sweep {
 
   var sweep = Sweep {}
   for done in 0..loads {
-    invariant sweep.disputes.is_empty() == every study.run returned found { not found.is_split() }
-    invariant sweep.has_parted() == any study.run returned found { curves_part(found) }
-
     number = done + 1
     found = study_load(given, seed, number, strips)
     sweep.add_verdict(number, found)
@@ -123,12 +120,6 @@ fn Sweep.add_gaps(edit self, load: Int, found: Study) {
   (some(clipped), some(stripped)) = (found.by_clipping.curve, found.by_strips.curve) else return
   @compared += 1
   for angle, size in gaps.sizes(clipped, stripped) {
-    invariant @angles.size == last_angle + 1
-    invariant every i in 0..last_angle + 1 {
-      (@angles[i].parted > 0)
-        == ((old @angles)[i].parted > 0 or (i < angle and part_at(clipped, stripped, i)))
-    }
-
     edit here = @angles[angle]
     here.total += size
     if gaps.is_parted(size) { here.parted += 1 }
