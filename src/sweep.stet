@@ -90,6 +90,17 @@ pub fn run(given: Plan, loads: Size, seed: Int, strips: StripCount) -> Sweep {
 fn study_load(given: Plan, seed: Int, number: Int, strips: StripCount) -> Study {
   claim if succeeds { study.has_fair_verdict(result, given.limits) }
 
+  // It's the load that `invent` prints for this number, so a dispute can be checked by itself.
+  claim if succeeds {
+    any study.run(made, count) returned found {
+      count == strips
+        and identical(found, result)
+        and any invented.load(from, series, asked) returned load {
+          identical(from, given) and series == seed and asked == number and identical(load, made)
+        }
+    }
+  }
+
   study.run(invented.load(given, seed, number), strips)
 }
 
