@@ -19,6 +19,7 @@
 - The curve is for the side that she lists to, or starboard if the load is centred. Any negative lever counts against an area.
 - The hull is watertight up to its deck, with no superstructure and no openings. The sea is 1.025 t/m³, ballast is sea water, fuel is 0.85 t/m³ and fresh water 1.0.
 - The free surface correction raises the centre of gravity by the upright free surface moments, at every heel. A tank is slack unless its sounding is exactly 0 or the top of its table.
+- `compare` and `invent` refuse any plan that `check` would, even though they replace its cargo and soundings.
 - Every tank needs one sounding, since a forgotten tank could hide a free surface. A plan with no limit is refused, so that it can't pass by default.
 - Weights and lengths may have three decimal places, and limits four. More are refused, and never rounded.
 - Cargo can't weigh less than nothing, and is from 0 to 100 m above the keel and within 100 m of the centreline.
