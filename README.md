@@ -53,12 +53,12 @@ NOTES.md has the finer rules.
 
 ## How far to trust it
 **Proved,** for runs that finish without a panic
-- **No pass through rounding.** A method passes a load only if every limit's own measure, unrounded and taken from that method's own curve, is on the safe side by at least half a millionth. It always passes a load that's on the safe side by two millionths. Computing the curves is only tested.
+- **No pass through rounding.** A method passes a load only if every limit's own measure, unrounded and taken from that method's own curve, is on the safe side by at least half a millionth. It always passes a load that's on the safe side by two millionths. Computing the curves, and reading a lever or an area off them, are only tested.
 - **`check` gives that verdict.** If it exits with 0, 1 or 3, that's the code for the verdict on the plan that it read, and the report's last line says the same, with which method passed if they disagree. Reading the plan's words and numbers is only tested.
 - **`compare` hides no disagreement.** If it exits with 0 or 3, it has worked out every load asked for, against the plan's limits, and its report names each one whose verdict is split. The code is 0 exactly when no verdict is split and no curves part. The rest of its report is only tested.
 - The rounded figure for a limit keeps to that limit exactly when the limit is met. Printing it in the table is only tested.
 - **A plan with a sounding below 0 or above its tank's depth is refused,** by all three commands, and so is one that leaves out a tank or has no limit. That each Rust table runs to that same depth, and that the exit code is 2 and not another error's, are only tested.
-- **Free surfaces count against the load.** Each tank's moment is its checked inertia times its density. Their sum over the ship's weight is added to the height of the centre of gravity, and never lowers it. A slack tank strictly raises it, for any load of up to 10,000 t whose centre is within 1,000 m of the keel. Both methods take GM, the levers and the areas about that raised centre. That this shortens the levers by the right amount is only tested.
+- **Free surfaces count against the load.** Each tank's moment is its checked inertia times its density. Their sum over the ship's weight is added to the height of the centre of gravity, and never lowers it. A slack tank strictly raises it, for any load of up to 10,000 t whose centre is within 1,000 m of the keel. Both methods are given that raised centre, for GM and at every angle of heel. The formulas that turn it into levers and areas are only tested.
 - Rust is asked about a tank in only one place, and an answer gets past there only if it passes the check below. That the check's bounds are the right ones is only tested.
 - Every report begins with the words "For study only."
 
@@ -71,6 +71,7 @@ NOTES.md has the finer rules.
 - That floating point's error is far below the half a millionth that's allowed for it.
 - The searches for the list, peak and vanishing angles, which assume that the curve doesn't turn twice within two degrees.
 - Every millimetre of every tank table, against the tank's shape.
+- That a valid plan is accepted and gets its report.
 - Inventing loads, and the tables in the reports.
 
 The two methods share the hull, the sum of the weights and the reading of the curve, so their agreeing says nothing about those. The barge worked by hand covers them, apart from the coaster's own hull.
