@@ -130,3 +130,16 @@ test "each figure that's worked by hand is met just inside it, and missed just o
   found = study.run(plan.parse("{text}limit {limit} {met}\nlimit {limit} {missed}"))
   expect found.by_clipping.findings.map(finding => finding.is_met) == [true, true, true, false]
 }
+
+test "a dip or a hump between whole degrees doesn't flatter the vanishing or peak angle" {
+  // By the formulas, the first lever is lost at 72.23 degrees, is back for a moment and is lost
+  // again at 74.38. The second curve has humps at 44.54 and 46.04, and the earlier is the higher.
+  (cargo, limit, met, missed) = each(
+    ("1582 2.507 0.162", "vanishing-angle >=", "72.22", "72.24"),
+    ("187 4.53 4.544", "peak-angle >=", "44.5", "44.54"),
+  )
+
+  text = "ship barge\ncargo ore {cargo}\ntank ballast 0\n"
+  found = study.run(plan.parse("{text}limit {limit} {met}\nlimit {limit} {missed}"))
+  expect found.by_clipping.findings.map(finding => finding.is_met) == [true, false]
+}
