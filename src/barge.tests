@@ -1,7 +1,10 @@
 // Checks the barge against the second half of docs/barge-by-hand.md. The formulas here share no
 // code with the program, and need no search for a waterline.
-import ./curve { Curve }
+import ./clipping
+import ./curve { Curve, Weight }
+import ./hull { Point }
 import ./plan
+import ./ships { Ship }
 import ./study { Outcome }
 
 const light: Str = embed "../plans/barge-light.plan"
@@ -142,4 +145,55 @@ test "a dip or a hump between whole degrees doesn't flatter the vanishing or pea
   text = "ship barge\ncargo ore {cargo}\ntank ballast 0\n"
   found = study.run(plan.parse("{text}limit {limit} {met}\nlimit {limit} {missed}"))
   expect found.by_clipping.findings.map(finding => finding.is_met) == [true, false]
+}
+
+// The load whose curve is level at `degrees`, with this lever. Its centre of gravity is as high as
+// the metacentre for that heel.
+fn ByHand.level_at(draft: F64, degrees: F64, lever: F64) -> ByHand {
+  hull = ByHand { draft, kg: 0.0 }
+  heel = degrees.to_radians()
+  (across, up) =
+    (hull.lever(degrees) - lever, hull.lever(degrees + 1e-4) - hull.lever(degrees - 1e-4))
+  height = up / 2e-4.to_radians()
+  ByHand {
+    draft,
+    kg: height * heel.cos() + across * heel.sin(),
+    offset: (across * heel.cos() - height * heel.sin()).abs(),
+  }
+}
+
+type Wedge = Int where 1 <= it <= 1250  // the lesser of the wet and dry areas, in hundredths
+type Hundredths = Int where 0 <= it <= 200
+type Nudge = Int where -9 <= it <= 9
+
+// The curve bends sharply where the water reaches a second corner of the section. These loads have
+// one that's level just before there, so it turns twice in a short way, and often across zero.
+test "the list, peak and vanishing angles err against the load, however closely the curve turns" (
+  wedge: Wedge,
+  is_light: Bool,
+  before_corner: Hundredths,
+  nudge: Nudge,
+  is_large: Bool,
+) {
+  smaller = F64(wedge) / 100.0
+  draft = if is_light and smaller >= 7.5 { smaller / 10.0 } else { 5.0 - smaller / 10.0 }
+  degrees = (12.5 / smaller).atan().to_degrees() - F64(before_corner) / 100.0
+  hand = ByHand.level_at(draft, degrees, F64(nudge) * if is_large { 1e-3 } else { 1e-6 })
+  found = curve.trace(
+    Weight { volume: 400.0 * draft, gravity: Point { y: hand.offset, z: hand.kg } },
+    angle => clipping.float(Ship.barge.sections(), 400.0 * draft, angle) else panic("she sank"),
+  )
+
+  // A plain scan, by thousandths of a degree.
+  levers = List.filled_by(80_001, step => hand.lever(F64(step) / 1000.0))
+  righted = levers.find_where(lever => lever > 1e-9)
+  expect (found.landmarks is none) == (righted is none)
+  (some(landmarks), some(first)) = (found.landmarks, righted) else return
+  lost = first + (levers[first..].find_where(lever => lever <= 1e-9) else (80_000 - first))
+  peak = levers.find_max_by(lever => lever) else panic("there are levers")
+  near_peak = levers.find_where(lever => lever >= levers[peak] - 2e-9) else panic("the peak is")
+  expect F64(first - 1) <= landmarks.list * 1000.0 <= F64(first + 1)
+  expect F64(lost - 2) <= landmarks.vanishing_angle * 1000.0 <= F64(lost)
+  expect F64(near_peak - 3) <= landmarks.peak_angle * 1000.0 <= F64(peak)
+  expect landmarks.max_lever.is_near(levers[peak], 1e-9)
 }
