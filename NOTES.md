@@ -24,6 +24,6 @@
 - Weights and lengths may have three decimal places, and limits four. More are refused, and never rounded.
 - Cargo can't weigh less than nothing, and is from 0 to 100 m above the keel and within 100 m of the centreline.
 - In the table of limits, a figure is moved a millionth against the load and then rounded against it, so a draft of exactly 2.5 m shows as 2.5001. The rest of a report rounds to the nearest.
-- The list, peak and vanishing angles are found to a few thousandths of a degree, erring against the load. So `list <= 0` is never met.
+- The list, peak and vanishing angles are found to a few thousandths of a degree, erring against the load. So `list <= 0` is never met, and a flat peak is placed where the lever first comes within a billionth of a metre of its largest.
 - The curve ends at 80°, where the strips are still usable. A lever that lasts that far is taken to vanish there, and a limit of 80° or more on the peak or vanishing angle is refused. She capsizes if no angle up to there has a positive lever.
 - Curves that part are reported by `check` at every whole degree, whatever `--step` is, but don't change its verdict.

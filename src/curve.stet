@@ -89,58 +89,63 @@ fn sample(gravity: Point, angle: F64, floating: Floating) -> Sample {
 // Levers that are closer than this, in metres, may differ only by the arithmetic's noise.
 const lever_noise = 1e-9
 
-// A search narrows an angle down to this many degrees.
-const resolution = 0.001
+// The search halves a degree this many times, which comes to just under a thousandth.
+const halvings = 10
 
 fn find_landmarks<E>(whole_degrees: [Sample], at: fn(F64) -> Sample fails E) -> Landmarks? {
-  points = (whole_degrees + turning_points(whole_degrees, at)).sorted_by(point => point.angle)
+  var points = copy whole_degrees
+  for _ in 0..halvings { points = look_closer(points, at) }
 
-  // From one of these points to the next the curve only rises or only falls, so it crosses zero
-  // between two of them just if their signs differ.
+  // Each landmark is now between two points that are all but together.
   righted = try points.find_where(point => point.lever > lever_noise)
-  before_righted = points[max(righted - 1, 0)].angle
-  (_, list) = narrow(before_righted, points[righted].angle, a => at(a).lever > lever_noise)
-
-  rest = points[righted..]
-  vanishing_angle = if rest.find_where(point => point.lever <= lever_noise) is some(lost) {
-    narrow(rest[lost - 1].angle, rest[lost].angle, a => at(a).lever <= lever_noise).0
-  } else {
-    F64(last_angle)
-  }
-
-  highest = rest.max_by(point => point.lever) else panic("there's a point where she's righted")
-  peak = rest.first_where(point => point.lever >= highest.lever - lever_noise)
+  lost = points[righted..].find_where(point => point.lever <= lever_noise)
+  max_lever = largest_lever(points)
+  peak = points.find_where(point => point.lever >= max_lever - lever_noise)
     else panic("the highest point is one")
-  Landmarks { list, max_lever: highest.lever, peak_angle: peak.angle - resolution, vanishing_angle }
+  Landmarks {
+    list: points[righted].angle,
+    max_lever,
+    peak_angle: points[max(peak - 1, 0)].angle,
+    vanishing_angle: if lost is some(later) {
+      points[righted + later - 1].angle
+    } else {
+      F64(last_angle)
+    },
+  }
 }
 
-// Finds each hump and hollow, near a whole degree that's above or below both its neighbours.
-fn turning_points<E>(whole_degrees: [Sample], at: fn(F64) -> Sample fails E) -> List<Sample> {
-  var found = List<Sample>()
-  for index, here in whole_degrees {
-    before = whole_degrees[max(index - 1, 0)]
-    after = whole_degrees[min(index + 1, whole_degrees.size - 1)]
-    is_hump = here.lever >= max(before.lever, after.lever)
-    if is_hump or here.lever <= min(before.lever, after.lever) {
-      (turn, _) = narrow(before.angle, after.angle, angle => {
-        is_falling = at(angle + resolution / 4.0).lever < at(angle - resolution / 4.0).lever
-        is_falling == is_hump
-      })
+fn largest_lever(points: [Sample]) -> F64 {
+  points.map(point => point.lever).max() else panic("a curve has points")
+}
 
-      found.push(at(turn))
+// Adds a point halfway along each stretch where the curve could cross zero or reach its peak.
+fn look_closer<E>(points: [Sample], at: fn(F64) -> Sample fails E) -> List<Sample> {
+  highest = max(largest_lever(points), lever_noise)
+  var closer = List<Sample>()
+  for index, from in points {
+    closer.push(from)
+    to = points.get(index + 1) else break
+    stray = most_stray(from.angle, to.angle)
+    (low, high) = (min(from.lever, to.lever) - stray, max(from.lever, to.lever) + stray)
+    if low <= lever_noise < high or high >= highest - lever_noise {
+      closer.push(at((from.angle + to.angle) / 2.0))
     }
   }
 
-  found
+  closer
 }
 
-// Returns two close angles, between which `is_past` becomes true.
-fn narrow<E>(from: F64, to: F64, is_past: fn(F64) -> Bool fails E) -> (F64, F64) {
-  var low = from, high = to
-  while high - low > resolution {
-    middle = (low + high) / 2.0
-    if is_past(middle) { high = middle } else { low = middle }
-  }
+// How far a lever can stray, in metres, from the straight line between two angles. These figures
+// come from the hulls, and curve.tests holds every ship to them.
+fn most_stray(from_degrees: F64, to_degrees: F64) -> F64 {
+  width = (to_degrees - from_degrees).to_radians()
 
-  (low, high)
+  // The curve bends most where a bilge comes out or the deck goes under, and the smaller the heel,
+  // the more sharply. The light barge comes to 17 over the heel. From upright, there's no bound.
+  bend = 25.0 / from_degrees.to_radians()
+
+  // Its slope jumps where a flat side lies along the water. The coaster's jumps by up to 0.04.
+  jump = 0.05
+
+  bend * width * width / 8.0 + jump * width / 4.0
 }

@@ -1,4 +1,5 @@
 import ./clipping
+import ./polygon
 import ./ships { Ship }
 
 fn curve_of(ship: Ship, volume: F64, height: F64, offset: F64 = 0.0) -> Curve {
@@ -99,4 +100,47 @@ test "the landmarks agree with a plain scan, by fiftieths of a degree" {
   expect landmarks.vanishing_angle.is_near(F64(lost) / 50.0, 0.021)
   expect landmarks.peak_angle.is_near(F64(peak) / 50.0, 0.021)
   expect landmarks.max_lever.is_near(levers[peak], 1e-6)
+}
+
+// Checks the levers at seven angles inside a stretch against the line between its ends.
+fn expect_within_stray(ship: Ship, volume: F64, gravity: Point, from: F64, width: F64) {
+  levers = List.filled_by(9, eighth => {
+    angle = from + width * F64(eighth) / 8.0
+    floating = clipping.float(ship.sections(), volume, angle) else panic("she sank")
+    sample(gravity, angle, floating).lever
+  })
+
+  for eighth, lever in levers {
+    on_line = levers[0] + (levers[8] - levers[0]) * F64(eighth) / 8.0
+    expect (lever - on_line).abs() <= most_stray(from, from + width)
+  }
+}
+
+type Millionths = Int where 0 <= it < 1_000_000
+type Halvings = Int where 0 <= it <= halvings
+
+test "no ship's curve strays further between two angles than the search allows for" (
+  ship: Ship,
+  share: Millionths,
+  angle_share: Millionths,
+  halved: Halvings,
+  height_share: Millionths,
+) {
+  light = ship.light_tonnes / ships.sea_water
+  whole = ship.sections().sum(section => polygon.area(section.outline).size * section.length)
+  volume = light + (whole - light) * F64(share) / 1e6
+  gravity = Point { y: 0.0, z: 12.0 * F64(height_share) / 1e6 }
+  expect_within_stray(ship, volume, gravity, 79.0 * F64(angle_share) / 1e6, 0.5.powi(halved))
+}
+
+test "nor does it at the sharpest bend and the largest jump that the hulls have" {
+  // The light barge's bilge comes out, and a side of the coaster's stern lies along the water.
+  (ship, tonnes, angle) = each(
+    (Ship.barge, 307.5, 0.15.atan().to_degrees()),
+    (Ship.coaster, 934.71, 2.0.atan().to_degrees()),
+  )
+
+  width = 0.5.powi(each(0..=halvings))
+  from = angle - width * each(0.0, 0.5, 1.0)
+  expect_within_stray(ship, tonnes / ships.sea_water, Point { y: 0.0, z: 3.0 }, from, width)
 }
