@@ -113,3 +113,9 @@ test "the farthest cargo and the fewest strips still give a verdict" {
   found = run(plan.parse("ship {ship.name}\n{soundings}{cargo}\n{limits_text}"), each(1, 2, 3))
   expect found.by_clipping.findings.size == 4 and found.by_strips.findings.size == 4
 }
+
+test "a barge that's loaded exactly to her deck sinks, though her cargo adds up a hair short" {
+  // These come to 1742.5 t, so she weighs 2050 t, which is all that her hull displaces.
+  cargo = ["694.4", "582.3", "239.1", "226.7"].map(tonnes => "cargo ore {tonnes} 2\n").join("")
+  expect run(plan.parse("ship barge\n{cargo}tank ballast 0\nlimit gm >= 0.15")).verdict() == :miss
+}
