@@ -1,7 +1,9 @@
 import ./hull { Point }
 import ./invented
+import ./loading { Cargo, Tonnes }
 import ./older { Older }
-import ./ships { Ship }
+import ./ships { Metres, Ship }
+import ./tanks { Sounding }
 
 const barge_plan: Str = embed "../plans/barge.plan"
 
@@ -118,4 +120,30 @@ test "a barge that's loaded exactly to her deck sinks, though her cargo adds up 
   // These come to 1742.5 t, so she weighs 2050 t, which is all that her hull displaces.
   cargo = ["694.4", "582.3", "239.1", "226.7"].map(tonnes => "cargo ore {tonnes} 2\n").join("")
   expect run(plan.parse("ship barge\n{cargo}tank ballast 0\nlimit gm >= 0.15")).verdict() == :miss
+}
+
+test "she sinks at her whole displacement and floats a kilogram under it, however it's split" (
+  ship: Ship,
+  parcels: List<u16>,
+  is_under: Bool,
+) {
+  // The hulls hold 2000 and 2912.5 m^3. The coaster's 0.7175 t of ballast leaves whole kilograms.
+  (room, sounding) = match ship {
+    :barge => (1_742_500, Metres(0))
+    :coaster => (2_464_595, Metres(0.25))
+  }
+
+  var left = if is_under { room - 1 } else { room }, cargo = List<Cargo>()
+  for parcel in parcels {
+    kilograms = min(Int(parcel), left)
+    cargo.push(Cargo { name: "parcel", tonnes: Tonnes.units(kilograms), height: 1 })
+    left -= kilograms
+  }
+
+  cargo.push(Cargo { name: "rest", tonnes: Tonnes.units(left), height: 1 })
+  found = run(Plan { ship, cargo, soundings: [Sounding(ship.tanks()[0], sounding)] }, 2)
+  expect (found.by_clipping.curve is not none) == is_under
+
+  // The strips make a box exactly, but give the coaster a slightly different hull.
+  if ship == :barge { expect (found.by_strips.curve is not none) == is_under }
 }
