@@ -83,10 +83,12 @@ fn by_clipping(sections: [Section], weight: Weight) -> Curve? {
   claim never uses older.Older
   claim if result is some(righting) { righting.is_for(weight) }
 
-  curve.trace(
-    weight,
-    angle => clipping.float(sections, weight.volume, angle) else fail Sinks {},
-  ) catch Sinks(_) {
+  bounds = bounds_of(sections)
+  curve.trace(weight, angle => {
+    floating = clipping.float(sections, weight.volume, angle) else fail Sinks {}
+    if bounds.is_awash(floating, angle) { fail Sinks {} }
+    floating
+  }) catch Sinks(_) {
     return none
   }
 }
@@ -100,6 +102,7 @@ fn by_strips(sections: [Section], weight: Weight, strips: StripCount) -> Curve? 
   curve.trace(weight, angle => {
     floating = strip_hull.float(weight.volume, angle) else fail Sinks {}
     if not bounds.allow(floating, angle) { fail WrongStrips { angle } }
+    if bounds.is_awash(floating, angle) { fail Sinks {} }
     floating
   }) catch Sinks(_) {
     return none
@@ -120,6 +123,12 @@ fn bounds_of(sections: [Section]) -> Bounds {
   }
 
   bounds
+}
+
+// Her upright draft has to clear the deck by a millionth of a metre, as it would a limit. Otherwise
+// the rounding in the sum of the weights could keep her afloat.
+fn Bounds.is_awash(self, floating: Floating, angle: F64) -> Bool {
+  angle == 0.0 and floating.waterline > @depth - 1e-6
 }
 
 // Tells an answer that's impossible, such as a NaN, from one that only differs from clipping's. The
