@@ -88,3 +88,8 @@ test "a damaged plan never causes a panic" (position: u16, damage: Text) {
   at = Int(position) % whole.size
   expect not refusal("{whole[..at]}{damage}{whole[at + 1..]}").is_empty()
 }
+
+test "a comment that ends in a lone carriage return doesn't swallow the next line" {
+  expect refusal("{smallest}# on deck\rcargo mast 700 30\n")
+    == "line 4: expected the comment to end with LF or CR LF, and not another line break"
+}
