@@ -93,3 +93,24 @@ test "a comment that ends in a lone carriage return doesn't swallow the next lin
   expect refusal("{smallest}# on deck\rcargo mast 700 30\n")
     == "line 4: expected the comment to end with LF or CR LF, and not another line break"
 }
+
+test "whichever of Unicode's line breaks ends a line, the plan is read in full or refused" {
+  lines = [
+    "# Monday",
+    "ship barge # the box",
+    "cargo sand 656 3.5",
+    "# on deck",
+    "cargo crane 12 6 # to come",
+    "limit gm >= 0.15 #",
+    "limit list <= 2",
+    "tank ballast 1 # slack",
+  ]
+
+  line_break = each("\r", "\u{b}", "\u{c}", "\u{85}", "\u{2028}", "\u{2029}")
+  at = each(0..lines.size)
+  text = "{lines[..at + 1].join("\n")}{line_break}{lines[at + 1..].join("\n")}"
+  if refusal(text) == "accepted" { expect parse(text) == parse(lines.join("\n")) }
+
+  // With nothing after it, a break hides nothing.
+  if at == lines.size - 1 { expect refusal(text) == "accepted" }
+}
