@@ -22,6 +22,7 @@
 - The free surface correction raises the centre of gravity by the upright free surface moments, at every heel. A tank is slack unless its sounding is exactly 0 or the top of its table.
 - `compare` and `invent` refuse any plan that `check` would, even though they replace its cargo and soundings.
 - Every tank needs one sounding, since a forgotten tank could hide a free surface. A plan with no limit is refused, so that it can't pass by default.
+- Lines end with LF or CR LF. A comment that goes on past any other line break is refused, since it could hide a statement.
 - Weights and lengths may have three decimal places, and limits four. More are refused, and never rounded.
 - Cargo can't weigh less than nothing, and is from 0 to 100 m above the keel and within 100 m of the centreline.
 - In the table of limits, a figure is moved a millionth against the load and then rounded against it, so a draft of exactly 2.5 m shows as 2.5001. The rest of a report rounds to the nearest.

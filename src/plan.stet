@@ -40,7 +40,15 @@ pub fn parse(text: Str) -> Plan {
 
   var so_far: Plan? = none
   for index, line in text.trim_prefix("\u{feff}").lines() {
-    words = line.cut('#').0.words().list()
+    (statement, comment) = line.cut('#')
+    if comment is some(remark) and could_hide_a_line(remark) {
+      fail at_line(
+        index,
+        expected("the comment to end with LF or CR LF, and not another line break"),
+      )
+    }
+
+    words = statement.words().list()
     if words.is_empty() { continue }
     if edit so_far is some(plan) {
       plan.add(words) catch Mistake(e) { fail at_line(index, e) }
@@ -61,6 +69,14 @@ pub fn parse(text: Str) -> Plan {
   }
 
   plan
+}
+
+// Some editors start a new line at each of these and some don't, so there's no telling whether what
+// follows one was meant as a statement.
+fn could_hide_a_line(comment: Str) -> Bool {
+  ["\r", "\u{b}", "\u{c}", "\u{85}", "\u{2028}", "\u{2029}"].any(line_break => {
+    comment.cut_text(line_break).1 is some(after) and not after.is_blank()
+  })
 }
 
 fn at_line(index: Size, mistake: Mistake) -> Mistake {
