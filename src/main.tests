@@ -91,6 +91,13 @@ test "a load to port is heeled to port" with scenarios {
   expect has_line(outcome, "Righting lever (GZ) in metres, heeling to port:")
 }
 
+test "a coaster with matching tanks on each side is heeled to starboard" with scenarios {
+  pairs =
+    "tank ballast-port 0.46\ntank fuel-port 1\ntank ballast-starboard 0.46\ntank fuel-starboard 1"
+  outcome = run_on("ship coaster\ntank fore-peak 0\ntank fresh-water 1\n{pairs}\nlimit gm >= 0")
+  expect has_line(outcome, "Righting lever (GZ) in metres, heeling to starboard:")
+}
+
 test "a sounding outside its table is refused, by every command" with scenarios {
   metres = each("2.001", "-0.001", "9.000")
   command = each("check plan", "compare plan", "invent plan 1")
