@@ -16,7 +16,7 @@
 7. Every report says that its results are for study only.
 
 ## Other rules that a user would notice
-- The curve is for the side that she lists to, or starboard if the load is centred. Any negative lever counts against an area.
+- The curve is for the side that she lists to, or starboard if the load is centred to within a millionth of a metre. Any negative lever counts against an area.
 - The hull is watertight up to its deck, with no superstructure and no openings. The sea is 1.025 t/m³, ballast is sea water, fuel is 0.85 t/m³ and fresh water 1.0.
 - She sinks unless her upright draft is a millionth of a metre below the deck.
 - The free surface correction raises the centre of gravity by the upright free surface moments, at every heel. A tank is slack unless its sounding is exactly 0 or the top of its table.

@@ -98,7 +98,8 @@ fn righting_curve(found: Study, step: Step) -> Text {
     ])
   }
 
-  side = if found.loading.total().centre.y < 0.0 { "port" } else { "starboard" }
+  // Moments that cancel can leave a trace of rounding, on either side.
+  side = if found.loading.total().centre.y < -1e-6 { "port" } else { "starboard" }
   lined_up = unicode.format_table(rows, [:right, :right, :right, :right])
   compared = agreement(gaps.sizes(clipped, stripped))
   "Righting lever (GZ) in metres, heeling to {side}:\n{lined_up}{compared}\n"
