@@ -1,6 +1,11 @@
 # Notes
 
 ## Open questions about the spec
+- **Should a lever count if it comes after the vanishing angle?** Today it does. The barge with `cargo ore 1600 2.453 0.26` peaks at 29°, loses her lever at 60° and regains a larger one by 80°, so she meets `peak-angle >= 35`. The alternative is to take `max-gz` and `peak-angle` from before the vanishing angle only.
+- **Should a heavy list fail a plan that has no limit on list?** Today only the plan's own limits count. The barge with `cargo ore 1600 2.3 0.45` rests at 50°, and meets `gm >= 0.15`, `peak-angle >= 25` and `vanishing-angle >= 60`. The alternative is to require a `list` limit.
+- **Is the upright free surface correction enough?** It's the usual one, but liquid can shift further than it allows for. With the barge's tank half full and no cargo, the lever at 24° is 11 mm too long. The alternative is to clip each tank at each heel.
+- **How closely should a tapered tank's table be checked at run time?** Only loosely today: a full fore-peak given as 8.4 m³ and not 28 is accepted, and takes 34 mm off the draft by both methods. The tests do catch that. The alternative is to check against the tank's exact shape, which would also refuse a table that allows for frames and pipes.
+- **May a cargo's name have a space?** No, and `cargo hold 1 80 3` is read as 1 t, 80 m up and 3 m off centre. Only the table of weights shows the slip. The alternative is to refuse cargo that's far above the deck.
 - **Does trim matter?** The spec speaks of one draft and of heel alone. So she is held on an even keel, a plan gives no fore-and-aft positions, and each report of a load says so.
 - **Is a load that lands exactly on a limit a pass?** No. The arithmetic can't tell it from one that misses by a hair, and the spec fears a wrong pass more than a wrong fail.
 - **Whose verdict stands when the methods disagree?** Neither's. The report gives both, and the load doesn't pass.

@@ -68,6 +68,7 @@ NOTES.md has the finer rules.
 
 **Only tested**
 - The sum of the weights, clipping, the waterline and the curve. The barge matches [the answers worked by hand](docs/barge-by-hand.md) to a billionth of a metre at every degree: at half depth, light, deep and listed, and for generated loads from light ship to nearly awash. Ever thinner strips close in on clipping for both ships.
+- That a ship sinks unless her draft clears the deck, however her cargo is split.
 - That floating point's error is far below the half a millionth that's allowed for it.
 - The searches for the list, peak and vanishing angles, which look closer wherever the curve could hide a zero or its peak. They rely on a bound on how sharply a curve can bend, and both hulls are tested against it. The strips can break that bound, but a pass always needs clipping's answer too.
 - Every millimetre of every tank table, against the tank's shape.

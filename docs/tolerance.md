@@ -25,4 +25,4 @@ Halving the width cuts the gap about fourfold, as w² says it should. So the str
 2 mm is a hundredth of the 0.2 m that's commonly asked for at 30°. Forgetting one slack double-bottom tank in the loaded coaster would move that lever by some 50 mm.
 
 ## What it doesn't cover
-The tolerance is for levers, and not for GM. The strips count each strip as wholly in the waterplane or wholly out of it, so where the coaster's sides flare, their GM is out in proportion to w and not w². That's 4 mm in plans/coaster.plan. The report shows both GMs, and a limit that falls between them is marked as a disagreement.
+The tolerance is for levers, and not for GM. The strips count each strip as wholly in the waterplane or wholly out of it, so where the coaster's sides flare, their GM is out in proportion to w and not w². That's 4 mm in plans/coaster.plan, and about 22 mm when she's nearly empty. The report shows both GMs, and a limit that falls between them is marked as a disagreement.
