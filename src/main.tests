@@ -86,6 +86,30 @@ test "a ship that sinks or capsizes fails, and the report says which" with scena
   expect has_line(outcome, "draft <= 3.0000 none MISSED none MISSED")
 }
 
+test "a lever that she regains after going over doesn't count as her peak" with scenarios {
+  outcome = run_on("ship barge\ncargo ore 1600 2.453 0.26\ntank ballast 0\nlimit peak-angle >= 35")
+  expect outcome.exit_code == 1
+  expect has_line(outcome, "peak-angle >= 35.0000 29.0361 MISSED 29.2236 MISSED")
+}
+
+test "a regained lever isn't her largest, but is still printed and read at its angle"
+    with scenarios {
+  limits_text = "limit max-gz >= 0.01\nlimit gz 80 >= 0.01"
+  outcome = run_on("ship barge\ncargo ore 1631 2.46 -0.21\ntank ballast 0\n{limits_text}")
+  expect outcome.exit_code == 1
+  expect has_line(outcome, "max-gz >= 0.0100 0.0075 MISSED 0.0075 MISSED")
+  expect has_line(outcome, "gz 80 >= 0.0100 0.0108 met 0.0108 met")
+  expect has_line(outcome, "80 0.0108 0.0108 -0.03 |##")
+}
+
+test "the levers beyond a heavy list count, and the list itself fails nothing" with scenarios {
+  limits_text = "limit max-gz >= 0.1\nlimit vanishing-angle >= 60"
+  outcome = run_on("ship barge\ncargo ore 1600 2.3 0.45\ntank ballast 0\n{limits_text}")
+  expect outcome.exit_code == 0 and has_line(outcome, "Rests at degrees 50.27 50.27")
+  expect has_line(outcome, "max-gz >= 0.1000 0.1205 met 0.1204 met")
+  expect has_line(outcome, "vanishing-angle >= 60.0000 79.9999 met 79.9999 met")
+}
+
 test "a load to port is heeled to port" with scenarios {
   outcome = run_on("{barge}cargo crane 10 5 -4")
   expect has_line(outcome, "Righting lever (GZ) in metres, heeling to port:")
