@@ -162,6 +162,27 @@ fn ByHand.level_at(draft: F64, degrees: F64, lever: F64) -> ByHand {
   }
 }
 
+fn expect_scanned_landmarks(hand: ByHand) {
+  volume = 400.0 * hand.draft
+  found = curve.trace(
+    Weight { volume, gravity: Point { y: hand.offset, z: hand.kg } },
+    angle => clipping.float(Ship.barge.sections(), volume, angle) else panic("she sank"),
+  )
+
+  // A plain scan, by thousandths of a degree.
+  levers = List.filled_by(80_001, step => hand.lever(F64(step) / 1000.0))
+  righted = levers.find_where(lever => lever > 1e-9)
+  expect (found.landmarks is none) == (righted is none)
+  (some(landmarks), some(first)) = (found.landmarks, righted) else return
+  lost = first + (levers[first..].find_where(lever => lever <= 1e-9) else (80_000 - first))
+  peak = levers[..lost + 1].find_max_by(lever => lever) else panic("there are levers")
+  near_peak = levers.find_where(lever => lever >= levers[peak] - 2e-9) else panic("the peak is")
+  expect F64(first - 1) <= landmarks.list * 1000.0 <= F64(first + 1)
+  expect F64(lost - 2) <= landmarks.vanishing_angle * 1000.0 <= F64(lost)
+  expect F64(near_peak - 3) <= landmarks.peak_angle * 1000.0 <= F64(peak)
+  expect landmarks.max_lever.is_near(levers[peak], 1e-9)
+}
+
 type Wedge = Int where 1 <= it <= 1250  // the lesser of the wet and dry areas, in hundredths
 type Hundredths = Int where 0 <= it <= 200
 type Nudge = Int where -9 <= it <= 9
@@ -179,21 +200,21 @@ test "the list, peak and vanishing angles err against the load, however closely 
   draft = if is_light and smaller >= 7.5 { smaller / 10.0 } else { 5.0 - smaller / 10.0 }
   degrees = (12.5 / smaller).atan().to_degrees() - F64(before_corner) / 100.0
   hand = ByHand.level_at(draft, degrees, F64(nudge) * if is_large { 1e-3 } else { 1e-6 })
-  found = curve.trace(
-    Weight { volume: 400.0 * draft, gravity: Point { y: hand.offset, z: hand.kg } },
-    angle => clipping.float(Ship.barge.sections(), 400.0 * draft, angle) else panic("she sank"),
-  )
+  expect_scanned_landmarks(hand)
+}
 
-  // A plain scan, by thousandths of a degree.
-  levers = List.filled_by(80_001, step => hand.lever(F64(step) / 1000.0))
-  righted = levers.find_where(lever => lever > 1e-9)
-  expect (found.landmarks is none) == (righted is none)
-  (some(landmarks), some(first)) = (found.landmarks, righted) else return
-  lost = first + (levers[first..].find_where(lever => lever <= 1e-9) else (80_000 - first))
-  peak = levers.find_max_by(lever => lever) else panic("there are levers")
-  near_peak = levers.find_where(lever => lever >= levers[peak] - 2e-9) else panic("the peak is")
-  expect F64(first - 1) <= landmarks.list * 1000.0 <= F64(first + 1)
-  expect F64(lost - 2) <= landmarks.vanishing_angle * 1000.0 <= F64(lost)
-  expect F64(near_peak - 3) <= landmarks.peak_angle * 1000.0 <= F64(peak)
-  expect landmarks.max_lever.is_near(levers[peak], 1e-9)
+type Freeboard = Int where 200 <= it <= 400  // in millimetres
+type Trough = Int where 5500 <= it <= 7000   // in hundredths of a degree
+type Smallness = Int where 3 <= it <= 8      // a power of a tenth of a metre
+
+// A deep barge's curve has a hump, a trough and then a rise that's often higher than the hump.
+test "the rise after a trough counts only if the trough keeps her lever, however narrowly" (
+  freeboard: Freeboard,
+  trough: Trough,
+  smallness: Smallness,
+  is_lost: Bool,
+) {
+  lever = 0.1.powi(smallness) * if is_lost { -1.0 } else { 1.0 }
+  draft = 5.0 - F64(freeboard) / 1000.0
+  expect_scanned_landmarks(ByHand.level_at(draft, F64(trough) / 100.0, lever))
 }

@@ -73,6 +73,27 @@ test "a lever that's lost only between two whole degrees still vanishes there" {
   expect is_just_below(landmarks.vanishing_angle, 40.3)
 }
 
+type Halvings = Int where 0 <= it <= halvings
+type Rest = Int where 0 <= it <= 10_000       // in thousandths of a degree
+type Loss = Int where 30_000 <= it <= 60_000  // the same
+
+test "the peak comes before the lever is lost, wherever and however briefly that is" (
+  rest_at: Rest,
+  lost_at: Loss,
+  halved: Halvings,
+) {
+  (rest, lost) = (F64(rest_at) / 1000.0, F64(lost_at) / 1000.0)
+  regained = lost + 2.0 * 0.5.powi(halved)
+
+  // This cubic's first hump is where its slope is first zero. It mostly ends higher than that.
+  landmarks = landmarks_for(angle => (angle - rest) * (angle - lost) * (angle - regained) / 1e5)
+  (sum, products) = (rest + lost + regained, rest * lost + rest * regained + lost * regained)
+  peak = (sum - (sum * sum - 3.0 * products).sqrt()) / 3.0
+  expect peak - 0.005 <= landmarks.peak_angle <= peak
+  expect landmarks.max_lever.is_near((peak - rest) * (peak - lost) * (peak - regained) / 1e5, 1e-9)
+  expect lost - 0.005 <= landmarks.vanishing_angle <= lost
+}
+
 test "the landmarks agree with a plain scan, by fiftieths of a degree" {
   ship = each(Ship.all)
   (volume, height, offset) = each(
@@ -95,7 +116,7 @@ test "the landmarks agree with a plain scan, by fiftieths of a degree" {
   expect (found is none) == (righted is none)
   (some(landmarks), some(first)) = (found, righted) else return
   lost = first + (levers[first..].find_where(lever => lever <= 0.0) else (4000 - first))
-  peak = levers.find_max_by(lever => lever) else panic("there are levers")
+  peak = levers[..lost + 1].find_max_by(lever => lever) else panic("there are levers")
   expect landmarks.list.is_near(F64(first) / 50.0, 0.021)
   expect landmarks.vanishing_angle.is_near(F64(lost) / 50.0, 0.021)
   expect landmarks.peak_angle.is_near(F64(peak) / 50.0, 0.021)
@@ -117,7 +138,6 @@ fn expect_within_stray(ship: Ship, volume: F64, gravity: Point, from: F64, width
 }
 
 type Millionths = Int where 0 <= it < 1_000_000
-type Halvings = Int where 0 <= it <= halvings
 
 test "no ship's curve strays further between two angles than the search allows for" (
   ship: Ship,
