@@ -1,7 +1,6 @@
 # Notes
 
 ## Open questions about the spec
-- **Should a lever count if it comes after the vanishing angle?** Today it does. The barge with `cargo ore 1600 2.453 0.26` peaks at 29°, loses her lever at 60° and regains a larger one by 80°, so she meets `peak-angle >= 35`. The alternative is to take `max-gz` and `peak-angle` from before the vanishing angle only.
 - **Should a heavy list fail a plan that has no limit on list?** Today only the plan's own limits count. The barge with `cargo ore 1600 2.3 0.45` rests at 50°, and meets `gm >= 0.15`, `peak-angle >= 25` and `vanishing-angle >= 60`. The alternative is to require a `list` limit.
 - **Is the upright free surface correction enough?** It's the usual one, but liquid can shift further than it allows for. With the barge's tank half full and no cargo, the lever at 24° is 11 mm too long. The alternative is to clip each tank at each heel.
 - **How closely should a tapered tank's table be checked at run time?** Only loosely today: a full fore-peak given as 8.4 m³ and not 28 is accepted, and takes 34 mm off the draft by both methods. The tests do catch that. The alternative is to check against the tank's exact shape, which would also refuse a table that allows for frames and pipes.
@@ -19,6 +18,7 @@
 5. A box-shaped barge matches the answer worked by hand.
 6. A slack tank's free surface always counts against me.
 7. Every report says that its results are for study only.
+8. No lever beyond the vanishing angle ever helps a load to meet `max-gz` or `peak-angle`.
 
 ## Other rules that a user would notice
 - The curve is for the side that she lists to, or starboard if the load is centred to within a millionth of a metre. Any negative lever counts against an area.
@@ -31,6 +31,7 @@
 - Weights and lengths may have three decimal places, and limits four. More are refused, and never rounded.
 - Cargo can't weigh less than nothing, and is from 0 to 100 m above the keel and within 100 m of the centreline.
 - In the table of limits, a figure is moved a millionth against the load and then rounded against it, so a draft of exactly 2.5 m shows as 2.5001. The rest of a report rounds to the nearest.
+- `max-gz` and `peak-angle` count only the levers from the angle that she rests at to her vanishing angle, however briefly the lever is lost there. Each method goes by its own curve. The printed curve, `gz` and `area` give what's at the angles named, even beyond that.
 - The list, peak and vanishing angles are found to a few thousandths of a degree, erring against the load. So `list <= 0` is never met, and a flat peak is placed where the lever first comes within a billionth of a metre of its largest.
 - The curve ends at 80°, where the strips are still usable. A lever that lasts that far is taken to vanish there, and a limit of 80° or more on the peak or vanishing angle is refused. She capsizes if no angle up to there has a positive lever.
 - Curves that part are reported by `check` at every whole degree, whatever `--step` is, but don't change its verdict.

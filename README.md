@@ -39,9 +39,9 @@ Building needs cargo as well as Stet. Keep out/righting.foreign beside the progr
 | `list <= 2` | the angle that she rests at, whether list or loll, in degrees |
 | `gm >= 0.15` | the metacentric height after the free surface correction, in metres |
 | `gz 30 >= 0.2` | the righting lever at a whole number of degrees, in metres |
-| `max-gz >= 0.25` | the largest lever |
-| `peak-angle >= 25` | the angle of the largest lever |
-| `vanishing-angle >= 60` | the angle at which the lever is lost |
+| `max-gz >= 0.25` | the largest lever between the angle that she rests at and her vanishing angle |
+| `peak-angle >= 25` | the angle of that lever |
+| `vanishing-angle >= 60` | the angle at which the lever is first lost, however briefly |
 | `area 0 30 >= 0.055` | the area under the curve between two whole angles, in metre-radians |
 
 | Ship | Tanks, and the depths that their tables run to |

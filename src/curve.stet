@@ -23,9 +23,9 @@ pub type Curve {
 
 // Where a search leaves a doubt, these have the less favourable end of it.
 pub data Landmarks {
-  list: F64,  // the angle that she rests at, which may be a loll
-  max_lever: F64,
-  peak_angle: F64,       // the first angle that has the largest lever
+  list: F64,             // the angle that she rests at, which may be a loll
+  max_lever: F64,        // the largest from there to the vanishing angle
+  peak_angle: F64,       // the first angle that has that lever
   vanishing_angle: F64,  // where the lever is next lost, or else the curve's last angle
 }
 
@@ -92,25 +92,49 @@ const lever_noise = 1e-9
 // The search halves a degree this many times, which comes to just under a thousandth.
 const halvings = 10
 
-fn find_landmarks<E>(whole_degrees: [Sample], at: fn(F64) -> Sample fails E) -> Landmarks? {
-  var points = copy whole_degrees
-  for _ in 0..halvings { points = look_closer(points, at) }
+fn Sample.rights_her(self) -> Bool { @lever > lever_noise }
 
-  // Each landmark is now between two points that are all but together.
-  righted = try points.find_where(point => point.lever > lever_noise)
-  lost = points[righted..].find_where(point => point.lever <= lever_noise)
+// Says that no point comes after one where she has lost her lever.
+spec fn ends_by_loss(points: [Sample]) -> Bool {
+  every later in 0..points.size - 1 {
+    every earlier in 0..later {
+      if points[earlier].lever > lever_noise { points[later].lever > lever_noise }
+    }
+  }
+}
+
+fn find_landmarks<E>(whole_degrees: [Sample], at: fn(F64) -> Sample fails E) -> Landmarks? {
+  // A closer look can find an earlier loss, and then the peak before that has still to be found.
+  var points = until_lost(whole_degrees)
+  loop {
+    closer = look_closer(points, at)
+    if closer.size == points.size { return landmarks_in(points) }
+    points = until_lost(closer)
+  }
+}
+
+// Keeps the points up to the first at which she has lost her lever, and that one too.
+fn until_lost(points: [Sample]) -> List<Sample> {
+  righted = points.find_where(point => point.rights_her()) else return points
+  lost = points[righted..].find_where(point => not point.rights_her()) else return points
+  points[..righted + lost + 1]
+}
+
+// By now, each landmark is between two points that are all but together.
+fn landmarks_in(points: [Sample]) -> Landmarks? {
+  // **No lever beyond the vanishing angle helps a load,** since there's none here to read.
+  proved require ends_by_loss(points)
+
+  rest = try points.first_where(point => point.rights_her())
+  last_held = try points.last_where(point => point.rights_her())
   max_lever = largest_lever(points)
   peak = points.find_where(point => point.lever >= max_lever - lever_noise)
     else panic("the highest point is one")
   Landmarks {
-    list: points[righted].angle,
+    list: rest.angle,
     max_lever,
     peak_angle: points[max(peak - 1, 0)].angle,
-    vanishing_angle: if lost is some(later) {
-      points[righted + later - 1].angle
-    } else {
-      F64(last_angle)
-    },
+    vanishing_angle: last_held.angle,
   }
 }
 
@@ -125,6 +149,7 @@ fn look_closer<E>(points: [Sample], at: fn(F64) -> Sample fails E) -> List<Sampl
   for index, from in points {
     closer.push(from)
     to = points.get(index + 1) else break
+    if to.angle - from.angle <= 0.5.powi(halvings) { continue }
     stray = most_stray(from.angle, to.angle)
     (low, high) = (min(from.lever, to.lever) - stray, max(from.lever, to.lever) + stray)
     if low <= lever_noise < high or high >= highest - lever_noise {
