@@ -88,6 +88,17 @@ test "a ship that sinks or capsizes doesn't pass" {
   expect found.verdict() == :miss
 }
 
+test "a lever that's lost for under a thousandth of a degree still ends what counts" {
+  // A flat side lies along the water at 70.71 degrees, where this curve has a corner that's just
+  // below zero. The hump before it is at 70.3 degrees, and there's a higher one at 71.7.
+  cargo = "cargo ore 520.542 1.919 4.642\ncargo parcel 0.001 2 -3.32\n"
+  soundings = Ship.coaster.tanks().map(tank => "tank {tank.name} 0\n").join("")
+  bounds = ["peak-angle >= 70.2", "peak-angle >= 70.4", "vanishing-angle >= 70.72"]
+  limits_text = bounds.map(bound => "limit {bound}\n").join("")
+  found = run(plan.parse("ship coaster\n{cargo}{soundings}{limits_text}"))
+  expect found.by_clipping.findings.map(finding => finding.is_met) == [true, false, false]
+}
+
 test "an impossible answer from the strips is caught" {
   fair = Floating {
     waterline: 2.5,
