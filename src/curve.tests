@@ -94,6 +94,30 @@ test "the peak comes before the lever is lost, wherever and however briefly that
   expect lost - 0.005 <= landmarks.vanishing_angle <= lost
 }
 
+type Corner = Int where 10_000_000 <= it <= 50_000_000  // in millionths of a degree
+type Nanometres = Int where 3 <= it <= 300
+
+// The slopes are as steep as the coaster's can be on each side of a corner.
+test "a corner that only just crosses zero is found, from either side" (
+  corner_at: Corner,
+  reach: Nanometres,
+) {
+  corner = F64(corner_at) / 1e6
+  dipped = landmarks_for(angle => min(0.02 * angle.to_radians(), vee(angle, corner, reach)))
+  expect is_just_below(dipped.vanishing_angle, corner)
+  expect dipped.peak_angle.is_near(corner / 2.0, 0.003)
+
+  // Here she rests at the corner and goes over at once, so the levers past 60 degrees don't count.
+  humped =
+    landmarks_for(angle => max(0.02 * (angle - 60.0).to_radians(), -vee(angle, corner, reach)))
+  expect humped.list.is_near(corner, 0.001) and humped.vanishing_angle.is_near(corner, 0.001)
+  expect humped.max_lever <= F64(reach) * 1.001e-9
+}
+
+fn vee(angle: F64, corner: F64, depth: Nanometres) -> F64 {
+  0.02 * (angle - corner).to_radians().abs() - F64(depth) * 1e-9
+}
+
 test "the landmarks agree with a plain scan, by fiftieths of a degree" {
   ship = each(Ship.all)
   (volume, height, offset) = each(
