@@ -12,6 +12,7 @@ pub data Sample {
   angle: F64,       // in degrees
   lever: F64,       // GZ, in metres
   separation: F64,  // how far the centre of gravity is above that of buoyancy, measured plumb
+  buoyancy: Point,  // in the ship's own axes
 }
 
 pub type Curve {
@@ -83,7 +84,7 @@ fn metacentre(upright: Floating, volume: F64) -> F64 {
 fn sample(gravity: Point, angle: F64, floating: Floating) -> Sample {
   heel = Heel(angle)
   (g, b) = (heel.to_water(gravity), heel.to_water(floating.buoyancy))
-  Sample { angle, lever: b.y - g.y, separation: g.z - b.z }
+  Sample { angle, lever: b.y - g.y, separation: g.z - b.z, buoyancy: floating.buoyancy }
 }
 
 // Levers that are closer than this, in metres, may differ only by the arithmetic's noise.
@@ -91,6 +92,9 @@ const lever_noise = 1e-9
 
 // The search halves a degree this many times, which comes to just under a thousandth.
 const halvings = 10
+
+// Where the lever could cross zero and come back, it goes on until that would be within the noise.
+const most_halvings = 18
 
 fn Sample.rights_her(self) -> Bool { @lever > lever_noise }
 
@@ -149,10 +153,13 @@ fn look_closer<E>(points: [Sample], at: fn(F64) -> Sample fails E) -> List<Sampl
   for index, from in points {
     closer.push(from)
     to = points.get(index + 1) else break
-    if to.angle - from.angle <= 0.5.powi(halvings) { continue }
-    stray = most_stray(from.angle, to.angle)
+    stray = min(most_stray(from.angle, to.angle), most_stray_by_travel(from, to))
     (low, high) = (min(from.lever, to.lever) - stray, max(from.lever, to.lever) + stray)
-    if low <= lever_noise < high or high >= highest - lever_noise {
+    could_cross = low <= lever_noise < high
+    could_peak = high >= highest - lever_noise
+    could_cross_back = could_cross and from.rights_her() == to.rights_her()
+    narrowest = 0.5.powi(if could_cross_back { most_halvings } else { halvings })
+    if (could_cross or could_peak) and to.angle - from.angle > narrowest {
       closer.push(at((from.angle + to.angle) / 2.0))
     }
   }
@@ -173,4 +180,16 @@ fn most_stray(from_degrees: F64, to_degrees: F64) -> F64 {
   jump = 0.05
 
   bend * width * width / 8.0 + jump * width / 4.0
+}
+
+// Another such bound, for any hull. The centre of buoyancy only ever moves toward the low side, and
+// if it kept still the curve would be a sine. It hardly moves when she's nearly awash, so this
+// saves searching all of a curve that lies along zero.
+fn most_stray_by_travel(from: Sample, to: Sample) -> F64 {
+  width = (to.angle - from.angle).to_radians()
+  travel = (to.buoyancy.y - from.buoyancy.y).abs() + (to.buoyancy.z - from.buoyancy.z).abs()
+  amplitude = from.lever.abs() + from.separation.abs()
+
+  // Its path is a slight arc, which is well under twice as long as the straight way.
+  2.0 * travel + amplitude * width * width / 8.0
 }

@@ -12,11 +12,13 @@ fn curve_of(ship: Ship, volume: F64, height: F64, offset: F64 = 0.0) -> Curve {
 
 fn landmarks_of(curve: Curve) -> Landmarks { curve.landmarks else panic("she capsized") }
 
-// Traces a made-up curve, by putting the centre of buoyancy where it gives the wanted lever.
+// Traces a made-up curve, by putting the centre of buoyancy where it gives the wanted lever. That's
+// 10 m under the centre of gravity, so that it always moves toward the low side, as a real one
+// does.
 fn landmarks_for(lever: fn(F64) -> F64) -> Landmarks {
   weight = Weight { volume: 1.0, gravity: Point { y: 0.0, z: 0.0 } }
   landmarks_of(trace(weight, angle => {
-    buoyancy = Heel(angle).to_ship(Point { y: lever(angle), z: 0.0 })
+    buoyancy = Heel(angle).to_ship(Point { y: lever(angle), z: -10.0 })
     Floating { waterline: 1.0, buoyancy, waterplane_inertia: 1.0 }
   }))
 }
@@ -149,25 +151,30 @@ test "the landmarks agree with a plain scan, by fiftieths of a degree" {
 
 // Checks the levers at seven angles inside a stretch against the line between its ends.
 fn expect_within_stray(ship: Ship, volume: F64, gravity: Point, from: F64, width: F64) {
-  levers = List.filled_by(9, eighth => {
+  samples = List.filled_by(9, eighth => {
     angle = from + width * F64(eighth) / 8.0
     floating = clipping.float(ship.sections(), volume, angle) else panic("she sank")
-    sample(gravity, angle, floating).lever
+    sample(gravity, angle, floating)
   })
 
+  levers = samples.map(point => point.lever)
   for eighth, lever in levers {
     on_line = levers[0] + (levers[8] - levers[0]) * F64(eighth) / 8.0
     expect (lever - on_line).abs() <= most_stray(from, from + width)
+
+    // This bound can be finer than the arithmetic.
+    expect (lever - on_line).abs() <= most_stray_by_travel(samples[0], samples[8]) + 1e-11
   }
 }
 
 type Millionths = Int where 0 <= it < 1_000_000
+type AnyHalvings = Int where 0 <= it <= most_halvings
 
 test "no ship's curve strays further between two angles than the search allows for" (
   ship: Ship,
   share: Millionths,
   angle_share: Millionths,
-  halved: Halvings,
+  halved: AnyHalvings,
   height_share: Millionths,
 ) {
   light = ship.light_tonnes / ships.sea_water
@@ -184,7 +191,26 @@ test "nor does it at the sharpest bend and the largest jump that the hulls have"
     (Ship.coaster, 934.71, 2.0.atan().to_degrees()),
   )
 
-  width = 0.5.powi(each(0..=halvings))
+  width = 0.5.powi(each(0..=most_halvings))
   from = angle - width * each(0.0, 0.5, 1.0)
   expect_within_stray(ship, tonnes / ships.sea_water, Point { y: 0.0, z: 3.0 }, from, width)
+}
+
+test "nor does it when she's nearly awash" {
+  ship = each(Ship.all)
+  whole = ship.sections().sum(section => polygon.area(section.outline).size * section.length)
+  (volume, gravity) = (whole - each(0.001, 1.0), Point { y: 0.0, z: each(2.5, 3.0) })
+  expect_within_stray(ship, volume, gravity, each(0.0, 1.0, 45.0, 79.0), 0.5.powi(each(0, 10, 18)))
+}
+
+test "a curve that lies along zero isn't searched to the finest step" {
+  // She's a kilogram from sinking, with her centre of gravity all but on that of buoyancy.
+  volume = 2049.999 / ships.sea_water
+  weight = Weight { volume, gravity: Point { y: 0.005 / 2050.0, z: 2.5 - 0.0025 / 2050.0 } }
+  var looks = 0
+  _ = trace(weight, angle => {
+    looks += 1
+    expect looks <= 100_000  // Every thousandth of a degree comes to 82,000.
+    clipping.float(Ship.barge.sections(), volume, angle) else panic("she sank")
+  })
 }
