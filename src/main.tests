@@ -130,6 +130,20 @@ test "a sounding outside its table is refused, by every command" with scenarios 
   )
 }
 
+test "a space in a cargo's name doesn't lose its weight, under any command" with scenarios {
+  cargo = each("hold 1 80 3", "lift 10 25.001", "lift 10 -0.001")
+  command = each("check plan", "compare plan", "invent plan 1")
+  expect run_on("ship barge\ncargo {cargo}\ntank ballast 0\nlimit draft <= 0.9", command)
+    == refused("line 2: expected a height from 0 to 25 m; a cargo's name is one word")
+}
+
+test "a name of one word keeps its weight, and cargo may be 25 m up" with scenarios {
+  cargo = "cargo hold-1 80 3\ncargo lift 10 25"
+  outcome = run_on("ship barge\n{cargo}\ntank ballast 0\nlimit draft <= 0.9")
+  expect outcome.exit_code == 1 and has_line(outcome, "total 397.500 3.167 0.000 0.000")
+  expect has_line(outcome, "draft <= 0.9000 0.9696 MISSED 0.9696 MISSED")
+}
+
 test "a plan that can't be read is refused" with scenarios {
   expect run_on(barge, "check other") == refused("other: no such file or folder")
   expect run_on("ship barge\nsand 5") == refused("line 2: expected `cargo`, `tank` or `limit`")
