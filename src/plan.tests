@@ -54,6 +54,32 @@ test "a bad line is refused with its number" {
   expect refusal("{smallest}{line}") == "line 4: {message}"
 }
 
+const bad_height = "line 4: expected a height from 0 to 25 m; a cargo's name is one word"
+
+test "a height is read exactly if it's from 0 to 25 m, and is refused otherwise" (
+  beyond: Int,
+  is_from_top: Bool,
+  has_offset: Bool,
+) {
+  millimetres = beyond % 1_000_000_000 + if is_from_top { 25_000 } else { 0 }
+  text = "{smallest}cargo ore 5 {Metres.units(millimetres)} {if has_offset { "-1" } else { "" }}"
+  if 0 <= millimetres <= 25_000 {
+    expect parse(text).cargo[0].height.units == millimetres
+  } else {
+    expect refusal(text) == bad_height
+  }
+}
+
+type OverTwentyFiveTonnes = Int where 25_000 < it <= 3_000_000  // in kilograms
+
+test "a number after a cargo's name never takes the place of more than 25 t" (
+  hold: u8,
+  kilograms: OverTwentyFiveTonnes,
+  metres: u8,
+) {
+  expect refusal("{smallest}cargo hold {hold} {Tonnes.units(kilograms)} {metres}") == bad_height
+}
+
 test "a sounding isn't rounded into its table" {
   expect refusal("ship barge\ntank ballast 2.0004")
     == "line 2: expected a number with at most 3 decimal places, not `2.0004`"
