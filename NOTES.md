@@ -4,7 +4,6 @@
 - **Should a heavy list fail a plan that has no limit on list?** Today only the plan's own limits count. The barge with `cargo ore 1600 2.3 0.45` rests at 50°, and meets `gm >= 0.15`, `peak-angle >= 25` and `vanishing-angle >= 60`. The alternative is to require a `list` limit.
 - **Is the upright free surface correction enough?** It's the usual one, but liquid can shift further than it allows for. With the barge's tank half full and no cargo, the lever at 24° is 11 mm too long. The alternative is to clip each tank at each heel.
 - **How closely should a tapered tank's table be checked at run time?** Only loosely today: a full fore-peak given as 8.4 m³ and not 28 is accepted, and takes 34 mm off the draft by both methods. The tests do catch that. The alternative is to check against the tank's exact shape, which would also refuse a table that allows for frames and pipes.
-- **May a cargo's name have a space?** No, and `cargo hold 1 80 3` is read as 1 t, 80 m up and 3 m off centre. Only the table of weights shows the slip. The alternative is to refuse cargo that's far above the deck.
 - **Does trim matter?** The spec speaks of one draft and of heel alone. So she is held on an even keel, a plan gives no fore-and-aft positions, and each report of a load says so.
 - **Is a load that lands exactly on a limit a pass?** No. The arithmetic can't tell it from one that misses by a hair, and the spec fears a wrong pass more than a wrong fail.
 - **Whose verdict stands when the methods disagree?** Neither's. The report gives both, and the load doesn't pass.
@@ -29,7 +28,7 @@
 - Every tank needs one sounding, since a forgotten tank could hide a free surface. A plan with no limit is refused, so that it can't pass by default.
 - Lines end with LF or CR LF. A comment that goes on past any other line break is refused, since it could hide a statement.
 - Weights and lengths may have three decimal places, and limits four. More are refused, and never rounded.
-- Cargo can't weigh less than nothing, and is from 0 to 100 m above the keel and within 100 m of the centreline.
+- Cargo can't weigh less than nothing, and is within 100 m of the centreline.
 - In the table of limits, a figure is moved a millionth against the load and then rounded against it, so a draft of exactly 2.5 m shows as 2.5001. The rest of a report rounds to the nearest.
 - `max-gz` and `peak-angle` count only the levers from the angle that she rests at to her vanishing angle, however briefly the lever is lost there. Each method goes by its own curve. The printed curve, `gz` and `area` give what's at the angles named, even beyond that.
 - The list, peak and vanishing angles are found to a few thousandths of a degree, erring against the load. So `list <= 0` is never met, and a flat peak is placed where the lever first comes within a billionth of a metre of its largest.

@@ -33,6 +33,8 @@ Building needs cargo as well as Stet. Keep out/righting.foreign beside the progr
     tank ballast 1.0           # a sounding in metres, for every tank
     limit gm >= 0.15           # one limit or more
 
+A cargo's name is one word, and its height is from 0 to 25 m, both included. So write `hold-1`: `cargo hold 1 80 3` is refused, since it would mean 1 t at 80 m. **That slip isn't caught for 25 t or less.** `cargo hold 1 20 3` is read as 1 t, 20 m up and 3 m to starboard.
+
 | Limit | On |
 |-|-|
 | `draft <= 4.2` | the upright draft, in metres |

@@ -77,13 +77,14 @@ test "a light, a deep and a listed barge match the formulas at every degree" {
 
 // From light ship to within a kilogram of sinking, if the tank is full.
 type Kilograms = Int where 0 <= it < 1_619_500
-type Millimetres = Int where 0 <= it <= 100_000
+type MillimetresUp = Int where 0 <= it <= 25_000
+type MillimetresAcross = Int where 0 <= it <= 100_000
 type Level = Int where 0 <= it <= 2000
 
 test "any load that floats matches the formulas at every degree" (
   kilograms: Kilograms,
-  up: Millimetres,
-  across: Millimetres,
+  up: MillimetresUp,
+  across: MillimetresAcross,
   is_to_port: Bool,
   level: Level,
 ) {

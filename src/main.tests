@@ -78,7 +78,7 @@ test "curves that part between the printed rows are reported" with scenarios {
 test "a ship that sinks or capsizes fails, and the report says which" with scenarios {
   (cargo, line) = each(
     ("ore 2000 1", "Upright draft m sinks sinks"),
-    ("mast 200 30", "Rests at degrees capsizes capsizes"),
+    ("mast 240 25", "Rests at degrees capsizes capsizes"),
   )
 
   outcome = run_on("{barge}cargo {cargo}")

@@ -117,7 +117,8 @@ fn parse_cargo(name: Str, tonnes: Str, height: Str, offset: Str) -> Cargo {
   Cargo {
     name,
     tonnes: CargoTonnes.of(number<Tonnes>(tonnes)) else fail expected("a weight of 0 or more"),
-    height: Height.of(number<Metres>(height)) else fail expected("a height from 0 to 100 m"),
+    height: Height.of(number<Metres>(height))
+      else fail expected("a height from 0 to 25 m; a cargo's name is one word"),
     offset: Offset.of(number<Metres>(offset)) else fail expected("an offset from -100 to 100 m"),
   }
 }

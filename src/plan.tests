@@ -37,7 +37,7 @@ test "a bad line is refused with its number" {
     ("cargo sand 5", "expected `cargo NAME TONNES HEIGHT`, and perhaps an OFFSET"),
     ("cargo sand -5 1", "expected a weight of 0 or more"),
     ("cargo sand NaN 1", "expected a number with at most 3 decimal places, not `NaN`"),
-    ("cargo sand 5 3500", "expected a height from 0 to 100 m"),
+    ("cargo sand 5 3500", "expected a height from 0 to 25 m; a cargo's name is one word"),
     ("cargo sand 5 1 -101", "expected an offset from -100 to 100 m"),
     ("tank ballast", "expected `tank NAME SOUNDING`"),
     ("tank ballast 1", "ballast already has a sounding"),

@@ -83,7 +83,7 @@ test "by both methods, free surfaces take their rise off GM, and shorten every l
 }
 
 test "a ship that sinks or capsizes doesn't pass" {
-  cargo = each("ore 1800 1", "ore 9000000000000000 1", "mast 700 30")
+  cargo = each("ore 1800 1", "ore 9000000000000000 1", "mast 840 25")
   found = run(plan.parse("ship barge\ncargo {cargo}\ntank ballast 0\nlimit draft <= 99"))
   expect found.verdict() == :miss
 }
@@ -122,7 +122,7 @@ test "the farthest cargo and the fewest strips still give a verdict" {
   ship = each(Ship.all)
   soundings = ship.tanks().map(tank => "tank {tank.name} 0.5\n").join("")
   limits_text = "limit gm >= 0\nlimit area 0 80 >= 0\nlimit gz 80 >= 0\nlimit list <= 5"
-  cargo = "cargo far {each("0", "5", "1600")} {each("0", "100")} {each("-100", "100")}"
+  cargo = "cargo far {each("0", "5", "1600")} {each("0", "25")} {each("-100", "100")}"
   found = run(plan.parse("ship {ship.name}\n{soundings}{cargo}\n{limits_text}"), each(1, 2, 3))
   expect found.by_clipping.findings.size == 4 and found.by_strips.findings.size == 4
 }
