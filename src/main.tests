@@ -160,6 +160,24 @@ test "a wrong answer from Rust gives no report" with scenarios {
   expect run_on(barge) == CommandResult { exit_code: 4, stderr: message }
 }
 
+test "a full fore-peak that's given as 8.4 cubic metres, and not 28, gives no report"
+    with scenarios {
+  full = "{coaster.replace("fore-peak          0", "fore-peak 3.5")}limit draft <= 3.74"
+  outcome = run_on(full)
+  expect outcome.exit_code == 1
+  expect has_line(outcome, "fore-peak at 3.500 m 28.700 3.158 0.000 0.000")
+  expect has_line(outcome, "draft <= 3.7400 3.7562 MISSED 3.7561 MISSED")
+
+  Older.tank_contents.answer_next(Contents {
+    volume: 8.4,
+    centre: Point { y: 0.0, z: 3.158 },
+    surface_inertia: 0.0,
+  })
+
+  message = "righting: the older module's table for fore-peak gives an impossible volume\n"
+  expect run_on(full) == CommandResult { exit_code: 4, stderr: message }
+}
+
 test "a wrong answer from the strips gives no report" with scenarios {
   StripHull.float.answer_next(Floating {
     waterline: F64.nan(),
