@@ -15,32 +15,88 @@ test "a sounding outside the table is refused, by Rust as well" {
   }
 }
 
+// What a tank holds, by clipping its outline. The check is tested against this, so keep the two
+// apart. An empty tank has its centre in the middle of its floor.
+fn clipped(tank: Tank, millimetres: Int) -> Contents {
+  top = tank.floor + F64(tank.depth)
+  outline = [
+    Point { y: tank.bottom.from, z: tank.floor },
+    Point { y: tank.bottom.to, z: tank.floor },
+    Point { y: tank.top.to, z: top },
+    Point { y: tank.top.from, z: top },
+  ]
+
+  level = tank.floor + F64(millimetres) / 1000.0
+  liquid = polygon.clip_below(outline, level)
+  area = polygon.area(liquid)
+  Contents {
+    volume: area.size * tank.length,
+    centre: if millimetres > 0 {
+      area.centre()
+    } else {
+      Point { y: tank.bottom.middle(), z: level }
+    },
+    surface_inertia: polygon.cut_along(liquid, level).inertia() * tank.length,
+  }
+}
+
 test "every millimetre of every table passes the check, and fits the tank's shape" {
   ship = each(Ship.all)
   for tank in ship.tanks() {
-    top = tank.floor + F64(tank.depth)
-    outline = [
-      Point { y: tank.bottom.from, z: tank.floor },
-      Point { y: tank.bottom.to, z: tank.floor },
-      Point { y: tank.top.to, z: top },
-      Point { y: tank.top.from, z: top },
-    ]
-
     expect Reading.take_at(ship, Sounding(tank, 0)).contents.volume == 0.0
     for millimetres in 1..=tank.depth.units {
       contents = Reading.take_at(ship, Sounding(tank, Metres.units(millimetres))).contents
-      level = tank.floor + F64(millimetres) / 1000.0
-      liquid = polygon.clip_below(outline, level)
-      area = polygon.area(liquid)
+      exact = clipped(tank, millimetres)
 
       // What's left over comes from reading a curve on straight lines between the rows.
-      expect contents.volume.is_near(area.size * tank.length, 0.04)
-      expect contents.centre.y.is_near(area.centre().y, 0.002)
-      expect contents.centre.z.is_near(area.centre().z, 0.002)
+      expect contents.volume.is_near(exact.volume, 0.04)
+      expect contents.centre.y.is_near(exact.centre.y, 0.002)
+      expect contents.centre.z.is_near(exact.centre.z, 0.002)
       if millimetres < tank.depth.units {
-        surface = polygon.cut_along(liquid, level)
-        expect contents.surface_inertia.is_near(surface.inertia() * tank.length, 0.1)
+        expect contents.surface_inertia.is_near(exact.surface_inertia, 0.1)
       }
+    }
+  }
+}
+
+table Figure | fault: Fault {
+  volume     | :volume
+  height     | :centre
+  across     | :centre
+  inertia    | :surface
+}
+
+// Checks an answer that's exact but for one figure, which is out by `times` what's allowed.
+fn fault_when_out(tank: Tank, millimetres: Int, figure: Figure, times: F64) -> Fault? {
+  full = clipped(tank, tank.depth.units)
+  var answer = clipped(tank, millimetres)
+  if not (0 < millimetres < tank.depth.units) { answer.surface_inertia = 0.0 }
+  match figure {
+    :volume => answer.volume += times * full.volume / 200.0
+    :height => answer.centre.z += times / 200.0
+    :across => answer.centre.y += times / 200.0
+    :inertia => answer.surface_inertia += times * full.surface_inertia / 200.0
+  }
+
+  fault_in(answer, tank, Metres.units(millimetres))
+}
+
+test "at any sounding of any tank, a figure that's further from its shape than allowed is caught" {
+  (ship, figure, times) = (each(Ship.all), each(Figure.all), each(-20.0, -1.0001, 1.0001, 20.0))
+  for tank in ship.tanks() {
+    for millimetres in 0..=tank.depth.units {
+      expect fault_when_out(tank, millimetres, figure, times) == figure.fault
+    }
+  }
+}
+
+test "a figure that's just within that is accepted, where the two boxes leave room for it" {
+  (figure, times) = (each(Figure.all), each(-0.9999, 0.9999))
+  for tank in Ship.coaster.tanks().filter(tank => tank.bottom != tank.top) {
+    // Both of the fore-peak's boxes are on the centreline.
+    has_room = figure != :across or tank.name != "fore-peak"
+    for millimetres in tank.depth.units / 2..tank.depth.units * 9 / 10 {
+      expect (fault_when_out(tank, millimetres, figure, times) is none) == has_room
     }
   }
 }
