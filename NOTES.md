@@ -3,7 +3,6 @@
 ## Open questions about the spec
 - **Should a heavy list fail a plan that has no limit on list?** Today only the plan's own limits count. The barge with `cargo ore 1600 2.3 0.45` rests at 50°, and meets `gm >= 0.15`, `peak-angle >= 25` and `vanishing-angle >= 60`. The alternative is to require a `list` limit.
 - **Is the upright free surface correction enough?** It's the usual one, but liquid can shift further than it allows for. With the barge's tank half full and no cargo, the lever at 24° is 11 mm too long. The alternative is to clip each tank at each heel.
-- **How closely should a tapered tank's table be checked at run time?** Only loosely today: a full fore-peak given as 8.4 m³ and not 28 is accepted, and takes 34 mm off the draft by both methods. The tests do catch that. The alternative is to check against the tank's exact shape, which would also refuse a table that allows for frames and pipes.
 - **Does trim matter?** The spec speaks of one draft and of heel alone. So she is held on an even keel, a plan gives no fore-and-aft positions, and each report of a load says so.
 - **Is a load that lands exactly on a limit a pass?** No. The arithmetic can't tell it from one that misses by a hair, and the spec fears a wrong pass more than a wrong fail.
 - **Whose verdict stands when the methods disagree?** Neither's. The report gives both, and the load doesn't pass.
@@ -18,12 +17,14 @@
 6. A slack tank's free surface always counts against me.
 7. Every report says that its results are for study only.
 8. No lever beyond the vanishing angle ever helps a load to meet `max-gz` or `peak-angle`.
+9. A tank answer is never used if it's further from the tank's shape than 0.5% of the full volume, 5 mm for the centre in height or across, or for a slack tank 0.5% of the inertia of its top.
 
 ## Other rules that a user would notice
 - The curve is for the side that she lists to, or starboard if the load is centred to within a millionth of a metre. Any negative lever counts against an area.
 - The hull is watertight up to its deck, with no superstructure and no openings. The sea is 1.025 t/m³, ballast is sea water, fuel is 0.85 t/m³ and fresh water 1.0.
 - She sinks unless her upright draft is a millionth of a metre below the deck.
 - The free surface correction raises the centre of gravity by the upright free surface moments, at every heel. A tank is slack unless its sounding is exactly 0 or the top of its table.
+- The tanks have no frames or pipes to allow for. Only the answers for the soundings in use are checked, so a wrong row goes unnoticed until one of them is affected. An empty tank's centre is the middle of its floor.
 - `compare` and `invent` refuse any plan that `check` would, even though they replace its cargo and soundings.
 - Every tank needs one sounding, since a forgotten tank could hide a free surface. A plan with no limit is refused, so that it can't pass by default.
 - Lines end with LF or CR LF. A comment that goes on past any other line break is refused, since it could hide a statement.

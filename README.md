@@ -61,11 +61,12 @@ NOTES.md has the finer rules.
 - The rounded figure for a limit keeps to that limit exactly when the limit is met. Printing it in the table is only tested.
 - **A plan with a sounding below 0 or above its tank's depth is refused,** by all three commands, and so is one that leaves out a tank or has no limit. That each Rust table runs to that same depth, and that the exit code is 2 and not another error's, are only tested.
 - **Free surfaces count against the load.** Each tank's moment is its checked inertia times its density. Their sum over the ship's weight is added to the height of the centre of gravity, and never lowers it. A slack tank strictly raises it, for any load of up to 10,000 t whose centre is within 1,000 m of the keel. Both methods are given that raised centre, for GM and at every angle of heel. The formulas that turn it into levers and areas are only tested.
-- Rust is asked about a tank in only one place, and an answer gets past there only if it passes the check below. That the check's bounds are the right ones is only tested.
+- Rust is asked about a tank in only one place, and an answer gets past there only if it passes the checks below, with the 0.5% and 5 mm that they give. Working out the tank's shape and the two boxes is only tested.
 - Every report begins with the words "For study only."
 
 **Checked on every call to Rust**
-- A tank's volume, centre and free surface lie between those of two boxes, as broad as the tank's bottom and its top, and a slack tank always has a free surface. An error in a tapered tank's table that stays within those bounds is only caught by the tests.
+- A tank's volume, centre and free surface lie between those of two boxes, as broad as the tank's bottom and its top, and a slack tank always has a free surface.
+- They're also close to what the tank's own shape gives at that sounding. The volume is within 0.5% of the full tank's, the centre within 5 mm in height and across, and a slack tank's free surface inertia within 0.5% of that of the tank's top. The figures used are still Rust's.
 - The strips' waterline, centre of buoyancy and upright waterplane are possible for a hull of that size.
 
 **Only tested**

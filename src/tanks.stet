@@ -1,5 +1,6 @@
 // Asks the Rust module what a tank holds. Nothing can be proved about that code, so its answer is
 // checked here, and a Reading can't be made without the check.
+import ./hull { Point }
 import ./older { Contents, Older }
 import ./ships { Metres, Ship, Span, Tank }
 
@@ -29,9 +30,21 @@ pub type Reading {
 }
   claim 0 <= @sounding <= @tank.depth
   claim fault_in(@contents, @tank, @sounding) is none
+  // **An answer that's further from the tank's shape than the owner allows is never used.**
+  claim is_close_to_shape(@contents, @tank, @sounding)
   // No tank takes weight off the ship, and no free surface steadies her or goes uncounted.
   claim @contents.volume >= 0.0 and @contents.surface_inertia >= 0.0
   claim if 0 < @sounding < @tank.depth { @contents.surface_inertia >= 0.001 }
+
+spec fn is_close_to_shape(contents: Contents, tank: Tank, sounding: Metres) -> Bool {
+  (exact, full) = (by_shape(tank, sounding), by_shape(tank, tank.depth))
+  (contents.volume - exact.volume).abs() <= 0.005 * full.volume
+    and (contents.centre.y - exact.centre.y).abs() <= 0.005
+    and (contents.centre.z - exact.centre.z).abs() <= 0.005
+    and if 0 < sounding < tank.depth {
+      (contents.surface_inertia - exact.surface_inertia).abs() <= 0.005 * full.surface_inertia
+    }
+}
 
 pub data WrongAnswer { tank: Text, fault: Fault }
 
@@ -65,6 +78,10 @@ pub fn Reading.take_at(ship: Ship, sounding: Sounding) -> Reading {
   Reading { tank, sounding: metres, contents }
 }
 
+fn fault_in(contents: Contents, tank: Tank, sounding: Metres) -> Fault? {
+  fault_by_boxes(contents, tank, sounding) else fault_by_shape(contents, tank, sounding)
+}
+
 // The tables are written to three places.
 const table_rounding = 0.001
 
@@ -75,7 +92,7 @@ fn is_between(value: F64, one: F64, other: F64) -> Bool {
 
 // Each figure has to lie between those of two boxes: one as broad as the tank's bottom, and one as
 // broad as its top.
-fn fault_in(contents: Contents, tank: Tank, sounding: Metres) -> Fault? {
+fn fault_by_boxes(contents: Contents, tank: Tank, sounding: Metres) -> Fault? {
   Contents { volume, centre, surface_inertia } = contents
   level = F64(sounding)
   side_area = tank.length * level
@@ -96,6 +113,47 @@ fn fault_in(contents: Contents, tank: Tank, sounding: Metres) -> Fault? {
   }
 
   if surface_fits { none } else { :surface }
+}
+
+// How far an answer may be from what the tank's shape gives.
+const share_allowed = 0.005   // of the full tank's volume, or of the inertia of its top
+const metres_allowed = 0.005  // for the centre, each way
+
+fn fault_by_shape(contents: Contents, tank: Tank, sounding: Metres) -> Fault? {
+  Contents { volume, centre, surface_inertia } = contents
+  (exact, full) = (by_shape(tank, sounding), by_shape(tank, tank.depth))
+  if not volume.is_near(exact.volume, share_allowed * full.volume) { return :volume }
+  if not centre.z.is_near(exact.centre.z, metres_allowed) { return :centre }
+  if not centre.y.is_near(exact.centre.y, metres_allowed) { return :centre }
+
+  surface_fits =
+    surface_inertia.is_near(exact.surface_inertia, share_allowed * full.surface_inertia)
+  if 0 < sounding < tank.depth and not surface_fits { :surface } else { none }
+}
+
+// What the tank holds by its own dimensions. The inertia is the surface's, whether or not it's
+// free.
+fn by_shape(tank: Tank, sounding: Metres) -> Contents {
+  level = F64(sounding)
+  surface = span_at(tank, level)
+  (below, above) = (tank.bottom.breadth(), surface.breadth())
+
+  // The liquid's section is a trapezium, whose centre is halfway across it at this height.
+  height = level * (below + 2.0 * above) / (3.0 * (below + above))
+  Contents {
+    volume: tank.length * level * (below + above) / 2.0,
+    centre: Point { y: span_at(tank, height).middle(), z: tank.floor + height },
+    surface_inertia: inertia(tank, surface),
+  }
+}
+
+// The tank from side to side, at a height above its floor.
+fn span_at(tank: Tank, height: F64) -> Span {
+  share = height / F64(tank.depth)
+  Span {
+    from: tank.bottom.from + share * (tank.top.from - tank.bottom.from),
+    to: tank.bottom.to + share * (tank.top.to - tank.bottom.to),
+  }
 }
 
 fn inertia(tank: Tank, surface: Span) -> F64 { tank.length * surface.breadth().powi(3) / 12.0 }

@@ -148,7 +148,7 @@ test "a free surface in a full tank is caught" {
   )
 }
 
-test "a tapered tank's answer is accepted just inside each bound, and caught just outside" {
+test "the boxes accept a tapered tank's answer just inside each bound, and catch it just outside" {
   // At 2 m, the two boxes are 1.6 and 2.2 m broad and 5 m long, on a floor that's 1 m up.
   fuel = Ship.coaster.tanks().first_where(tank => tank.name == "fuel-port") else panic("no tank")
   fair = Contents { volume: 18.0, centre: Point { y: -3.404, z: 2.037 }, surface_inertia: 3.333 }
@@ -164,7 +164,10 @@ test "a tapered tank's answer is accepted just inside each bound, and caught jus
     (Contents { ..fair, surface_inertia: 4.437 + past }, Fault.surface),
   )
 
-  expect fault_in(answer, fuel, 2) == if is_caught { some(fault) } else { none }
+  expect fault_by_boxes(answer, fuel, 2) == if is_caught { some(fault) } else { none }
+
+  // All of these are too far from the tank's shape.
+  expect fault_in(answer, fuel, 2) == fault
 }
 
 test "a missing answer isn't blamed on the sounding" { expect_fault(none, 1, :no_answer) }
