@@ -1,12 +1,7 @@
 # Notes
 
 ## Open questions about the spec
-- **Should a heavy list fail a plan that has no limit on list?** Today only the plan's own limits count. The barge with `cargo ore 1600 2.3 0.45` rests at 50°, and meets `gm >= 0.15`, `peak-angle >= 25` and `vanishing-angle >= 60`. The alternative is to require a `list` limit.
-- **Is the upright free surface correction enough?** It's the usual one, but liquid can shift further than it allows for. With the barge's tank half full and no cargo, the lever at 24° is 11 mm too long. The alternative is to clip each tank at each heel.
-- **Does trim matter?** The spec speaks of one draft and of heel alone. So she is held on an even keel, a plan gives no fore-and-aft positions, and each report of a load says so.
-- **Is a load that lands exactly on a limit a pass?** No. The arithmetic can't tell it from one that misses by a hair, and the spec fears a wrong pass more than a wrong fail.
-- **Whose verdict stands when the methods disagree?** Neither's. The report gives both, and the load doesn't pass.
-- **Can a ship that sinks or capsizes meet a limit?** No, not even a limit on draft alone.
+None.
 
 ## Rules that must always hold
 1. A load that misses one of my limits never gets a pass through rounding.
@@ -20,10 +15,15 @@
 9. A tank answer is never used if it's further from the tank's shape than 0.5% of the full volume, 5 mm for the centre in height or across, or for a slack tank 0.5% of the inertia of its top.
 
 ## Other rules that a user would notice
+- Only the plan's own limits count. A heavy list doesn't fail a plan that has no limit on list.
+- She's held on an even keel. A plan gives no fore-and-aft positions, and each report of a load says so.
+- A load that's exactly on a limit misses it.
+- A split verdict is no pass. The report gives both methods' answers.
+- A ship that sinks or capsizes meets no limit, not even one on draft alone.
 - The curve is for the side that she lists to, or starboard if the load is centred to within a millionth of a metre. Any negative lever counts against an area.
 - The hull is watertight up to its deck, with no superstructure and no openings. The sea is 1.025 t/m³, ballast is sea water, fuel is 0.85 t/m³ and fresh water 1.0.
 - She sinks unless her upright draft is a millionth of a metre below the deck.
-- The free surface correction raises the centre of gravity by the upright free surface moments, at every heel. A tank is slack unless its sounding is exactly 0 or the top of its table.
+- The free surface correction raises the centre of gravity by the upright free surface moments, at every heel, even where the liquid would shift further. A tank is slack unless its sounding is exactly 0 or the top of its table.
 - The tanks have no frames or pipes to allow for. Only the answers for the soundings in use are checked, so a wrong row goes unnoticed until one of them is affected. An empty tank's centre is the middle of its floor.
 - `compare` and `invent` refuse any plan that `check` would, even though they replace its cargo and soundings.
 - Every tank needs one sounding, since a forgotten tank could hide a free surface. A plan with no limit is refused, so that it can't pass by default.

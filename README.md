@@ -78,4 +78,6 @@ NOTES.md has the finer rules.
 - That a valid plan is accepted and gets its report.
 - Inventing loads, and the tables in the reports.
 
+The free surface correction is the usual upright one, and **liquid can shift further than it allows for.** With the barge's tank half full and no cargo, the lever at 24° is 11 mm too long.
+
 The two methods share the hull, the sum of the weights and the reading of the curve, so their agreeing says nothing about those. The barge worked by hand covers them, apart from the coaster's own hull.
