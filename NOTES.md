@@ -1,7 +1,7 @@
 # Notes
 
 ## Open questions about the spec
-None.
+- **Must the strips' own search see every brief crossing of zero, however few they are?** Coarse strips have a jagged curve, and the search allows only for the real hulls' corners. With `--strips 10`, the barge with `cargo ore 1617 2.438 0.256` has a lever for under a hundredth of a degree at 45.6°. That's missed, so the strips' figures come from later levers. A pass still needs clipping's. The alternative is a slower search for the strips.
 
 ## Rules that must always hold
 1. A load that misses one of my limits never gets a pass through rounding.
@@ -31,7 +31,7 @@ None.
 - Weights and lengths may have three decimal places, and limits four. More are refused, and never rounded.
 - Cargo can't weigh less than nothing, and is within 100 m of the centreline.
 - In the table of limits, a figure is moved a millionth against the load and then rounded against it, so a draft of exactly 2.5 m shows as 2.5001. The rest of a report rounds to the nearest.
-- `max-gz` and `peak-angle` count only the levers from the angle that she rests at to her vanishing angle, however briefly the lever is lost there. Each method goes by its own curve. The printed curve, `gz` and `area` give what's at the angles named, even beyond that.
+- `max-gz` and `peak-angle` count only the levers from the angle that she rests at to her vanishing angle, however briefly the lever is lost there. A lever of a billionth of a metre or less counts as lost. Each method goes by its own curve. The printed curve, `gz` and `area` give what's at the angles named, even beyond that.
 - The list, peak and vanishing angles are found to a few thousandths of a degree, erring against the load. So `list <= 0` is never met, and a flat peak is placed where the lever first comes within a billionth of a metre of its largest.
 - The curve ends at 80°, where the strips are still usable. A lever that lasts that far is taken to vanish there, and a limit of 80° or more on the peak or vanishing angle is refused. She capsizes if no angle up to there has a positive lever.
 - Curves that part are reported by `check` at every whole degree, whatever `--step` is, but don't change its verdict.

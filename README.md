@@ -58,6 +58,7 @@ NOTES.md has the finer rules.
 - **No pass through rounding.** A method passes a load only if every limit's own measure, unrounded and taken from that method's own curve, is on the safe side by at least half a millionth. It always passes a load that's on the safe side by two millionths. Computing the curves, and reading a lever or an area off them, are only tested.
 - **`check` gives that verdict.** If it exits with 0, 1 or 3, that's the code for the verdict on the plan that it read, and the report's last line says the same, with which method passed if they disagree. Reading the plan's words and numbers is only tested.
 - **`compare` hides no disagreement.** If it exits with 0 or 3, it has worked out every load asked for, against the plan's limits, and its report names each one whose verdict is split. The code is 0 exactly when no verdict is split and no curves part. The rest of its report is only tested.
+- `max-gz` and `peak-angle` are read from no point of the search that comes after one where the lever is lost. That the search finds every loss is only tested.
 - The rounded figure for a limit keeps to that limit exactly when the limit is met. Printing it in the table is only tested.
 - **A plan with a sounding below 0 or above its tank's depth is refused,** by all three commands, and so is one that leaves out a tank or has no limit. That each Rust table runs to that same depth, and that the exit code is 2 and not another error's, are only tested.
 - **Free surfaces count against the load.** Each tank's moment is its checked inertia times its density. Their sum over the ship's weight is added to the height of the centre of gravity, and never lowers it. A slack tank strictly raises it, for any load of up to 10,000 t whose centre is within 1,000 m of the keel. Both methods are given that raised centre, for GM and at every angle of heel. The formulas that turn it into levers and areas are only tested.
@@ -73,8 +74,8 @@ NOTES.md has the finer rules.
 - The sum of the weights, clipping, the waterline and the curve. The barge matches [the answers worked by hand](docs/barge-by-hand.md) to a billionth of a metre at every degree: at half depth, light, deep and listed, and for generated loads from light ship to nearly awash. Ever thinner strips close in on clipping for both ships.
 - That a ship sinks unless her draft clears the deck, however her cargo is split.
 - That floating point's error is far below the half a millionth that's allowed for it.
-- The searches for the list, peak and vanishing angles, which look closer wherever the curve could hide a zero or its peak. They rely on a bound on how sharply a curve can bend, and both hulls are tested against it. The strips can break that bound, but a pass always needs clipping's answer too.
-- Every millimetre of every tank table, against the tank's shape.
+- The searches for the list, peak and vanishing angles, which look closer wherever the curve could hide a zero or its peak. They rely on bounds on how far a curve can stray between two angles, and both hulls are tested against them. The strips can break one of those, the more so the fewer they are, and their search can then miss a brief crossing of zero. But a pass always needs clipping's answer too.
+- Every millimetre of every tank table, against the tank's shape, and that an answer just outside the bounds is caught at each of them.
 - That a valid plan is accepted and gets its report.
 - Inventing loads, and the tables in the reports.
 
