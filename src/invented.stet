@@ -11,9 +11,10 @@ table most_tonnes_in_hold(ship: Ship) -> Int {
   :coaster => 1900
 }
 
-// Keeps the ship and the limits of `given`. A seed and a number always give the same load.
+// Keeps the ship, openings and limits of `given`. A seed and a number always give the same load.
 pub fn load(given: Plan, seed: Int, number: Int) -> Plan {
   claim succeeds and result.ship == given.ship and result.limits == given.limits
+  claim succeeds and result.openings == given.openings
 
   var rng = random.stream(seed, number)
   hold = Cargo {

@@ -25,7 +25,7 @@ claim never uses older.Older.tank_contents except [tanks.Reading.take_at]
 // Works out a ship's righting curve for a loading plan. For study only.
 type Command =
   | check(plan: cli.File, Check)  // judge a plan by its limits, using both methods
-  // run both methods on many invented loads, with a plan's ship and limits
+  // run both methods on many invented loads, with a plan's ship, openings and limits
   | compare(plan: cli.File, Compare)
   | invent(plan: cli.File, number: Count, Invent)  // print one of those loads, as a plan
 

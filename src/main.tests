@@ -146,7 +146,8 @@ test "a name of one word keeps its weight, and cargo may be 25 m up" with scenar
 
 test "a plan that can't be read is refused" with scenarios {
   expect run_on(barge, "check other") == refused("other: no such file or folder")
-  expect run_on("ship barge\nsand 5") == refused("line 2: expected `cargo`, `tank` or `limit`")
+  expect run_on("ship barge\nsand 5")
+    == refused("line 2: expected `cargo`, `tank`, `opening` or `limit`")
 }
 
 test "a wrong answer from Rust gives no report" with scenarios {
@@ -201,6 +202,13 @@ test "an invented load keeps the plan's ship and limits" with scenarios {
   made = plan.parse(outcome.stdout)
   expect made.ship == :barge and made.limits == plan.parse(barge).limits
   expect run_on(barge, "invent plan 7 --seed 2") != outcome
+}
+
+test "an invented load keeps the openings, and is otherwise the same" with scenarios {
+  without = run_on(coaster, "invent plan 7").stdout
+  kept = "opening vent 6.300 -4.500\nopening door 6.000 0.000\n"
+  expect run_on("{coaster}opening vent 6.3 -4.5\nopening door 6 0", "invent plan 7")
+    == CommandResult { stdout: without.replace("limit draft", "{kept}limit draft") }
 }
 
 test "the usual strips agree with clipping across loads" with scenarios {

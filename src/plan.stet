@@ -2,6 +2,7 @@
 import ./curve { Degrees, last_angle }
 import ./limits { Figure, Limit, Measure }
 import ./loading { Cargo, CargoTonnes, Height, Offset, Tonnes }
+import ./openings { Opening }
 import ./ships { Metres, Ship }
 import ./tanks { Sounding }
 
@@ -9,6 +10,7 @@ pub data Plan {
   ship: Ship,
   cargo: List<Cargo> = [],
   soundings: List<Sounding> = [],
+  openings: List<Opening> = [],
   limits: List<Limit> = [],
 }
 
@@ -19,6 +21,10 @@ pub fn Plan.lines(self) -> Text {
   }
 
   for sounding in @soundings { text.add("tank {sounding.tank.name} {sounding.metres}\n") }
+  for opening in @openings {
+    text.add("opening {opening.name} {opening.height} {opening.offset}\n")
+  }
+
   for limit in @limits { text.add("limit {limit.words()}\n") }
   text
 }
@@ -103,8 +109,10 @@ fn Plan.add(edit self, words: [Str]) {
     ["cargo", ..] => fail expected("`cargo NAME TONNES HEIGHT`, and perhaps an OFFSET")
     ["tank", name, metres] => @add_sounding(name, metres)
     ["tank", ..] => fail expected("`tank NAME SOUNDING`")
+    ["opening", name, height, offset] => @openings.push(parse_opening(@ship, name, height, offset))
+    ["opening", ..] => fail expected("`opening NAME HEIGHT OFFSET`, where the name is one word")
     ["limit", ..] => @limits.push(parse_limit(words[1..]))
-    else => fail expected("`cargo`, `tank` or `limit`")
+    else => fail expected("`cargo`, `tank`, `opening` or `limit`")
   }
 }
 
@@ -132,6 +140,16 @@ fn Plan.add_sounding(edit self, name: Str, metres: Str) {
 
   if @has_sounding(name) { fail Mistake { message: "{name} already has a sounding" } }
   @soundings.push(Sounding(tank, number<Metres>(metres)))
+}
+
+fn parse_opening(ship: Ship, name: Str, height: Str, offset: Str) -> Opening {
+  up = Height.of(number<Metres>(height)) else fail expected("a height from 0 to 25 m")
+  (across, most) = (number<Metres>(offset), ship.half_breadth)
+  if not (-most <= across <= most) {
+    fail expected("an offset from {-most} to {most} m, within the {ship.name}'s breadth")
+  }
+
+  Opening { name, height: up, offset: across }
 }
 
 fn parse_limit(words: [Str]) -> Limit {

@@ -33,7 +33,7 @@ test "every kind of limit reads back exactly" (measure: Measure, units: i16) {
 
 test "a bad line is refused with its number" {
   (line, message) = each(
-    ("ship barge", "expected `cargo`, `tank` or `limit`"),
+    ("ship barge", "expected `cargo`, `tank`, `opening` or `limit`"),
     ("cargo sand 5", "expected `cargo NAME TONNES HEIGHT`, and perhaps an OFFSET"),
     ("cargo sand -5 1", "expected a weight of 0 or more"),
     ("cargo sand NaN 1", "expected a number with at most 3 decimal places, not `NaN`"),
@@ -42,6 +42,15 @@ test "a bad line is refused with its number" {
     ("tank ballast", "expected `tank NAME SOUNDING`"),
     ("tank ballast 1", "ballast already has a sounding"),
     ("tank fuel 1", "expected one of the barge's tanks: ballast"),
+    ("opening vent 6", "expected `opening NAME HEIGHT OFFSET`, where the name is one word"),
+    ("opening vent 1 6 3", "expected `opening NAME HEIGHT OFFSET`, where the name is one word"),
+    ("opening vent 25.001 0", "expected a height from 0 to 25 m"),
+    ("opening vent -0.001 0", "expected a height from 0 to 25 m"),
+    (
+      "opening vent 6 5.001",
+      "expected an offset from -5.000 to 5.000 m, within the barge's breadth",
+    ),
+    ("opening vent 6 5.0004", "expected a number with at most 3 decimal places, not `5.0004`"),
     ("limit gm", "expected a limit such as `limit gm >= 0.15`"),
     ("limit gm <= 1", "expected `>=` after `gm`"),
     ("limit draft >= 1", "expected `<=` after `draft`"),
@@ -80,6 +89,24 @@ test "a number after a cargo's name never takes the place of more than 25 t" (
   expect refusal("{smallest}cargo hold {hold} {Tonnes.units(kilograms)} {metres}") == bad_height
 }
 
+test "openings keep their order and their signs, and a name may repeat" {
+  expect parse("{smallest}opening vent 25 -5\nopening door 0 0\nopening vent 6.125 5").openings == [
+    Opening { name: "vent", height: 25, offset: -5 },
+    Opening { name: "door", height: 0, offset: 0 },
+    Opening { name: "vent", height: 6.125, offset: 5 },
+  ]
+}
+
+test "an opening may be as far out as the hull is, on either side, and no further" {
+  (ship, sign) = (each(Ship.all), each("", "-"))
+  widest = ship.sections().flat_map(section => section.outline.map(point => point.y)).max()
+    else panic("a hull has corners")
+  soundings = ship.tanks().map(tank => "tank {tank.name} 0\n").join("")
+  start = "ship {ship.name}\nlimit gm >= 0\n{soundings}opening vent 6 {sign}"
+  expect refusal("{start}{widest}") == "accepted"
+  expect refusal("{start}{(widest + 0.001).to_fixed(3)}").contains("expected an offset from")
+}
+
 test "a sounding isn't rounded into its table" {
   expect refusal("ship barge\ntank ballast 2.0004")
     == "line 2: expected a number with at most 3 decimal places, not `2.0004`"
@@ -110,7 +137,7 @@ test "a plan that leaves something out is refused" {
 }
 
 test "a damaged plan never causes a panic" (position: u16, damage: Text) {
-  whole = "{smallest}cargo sand 656 3.5 -1\nlimit area 0 30 >= 0.055\n"
+  whole = "{smallest}cargo sand 656 3.5 -1\nopening vent 6 -3\nlimit area 0 30 >= 0.055\n"
   at = Int(position) % whole.size
   expect not refusal("{whole[..at]}{damage}{whole[at + 1..]}").is_empty()
 }

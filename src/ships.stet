@@ -4,9 +4,9 @@ import ./hull { Point, Section }
 
 pub type Metres = Decimal(3)
 
-pub table Ship | light_tonnes: F64 | light_height: F64 | description: Str {
-  barge        | 307.5             | 2.5               | "a box, 40 by 10 by 5 m"
-  coaster      | 520.0             | 4.1               | "a flush-decked cargo ship, 60 by 11 by 5.5 m"
+pub table Ship | light_tonnes: F64 | light_height: F64 | half_breadth: Metres | description: Str {
+  barge        | 307.5             | 2.5               | 5                    | "a box, 40 by 10 by 5 m"
+  coaster      | 520.0             | 4.1               | 5.5                  | "a flush-decked cargo ship, 60 by 11 by 5.5 m"
 }
 
 // Densities are in tonnes to the cubic metre. The range only has to hold the liquids below.
