@@ -167,6 +167,7 @@ fn expect_scanned_landmarks(hand: ByHand) {
   volume = 400.0 * hand.draft
   found = curve.trace(
     Weight { volume, gravity: Point { y: hand.offset, z: hand.kg } },
+    [],
     angle => clipping.float(Ship.barge.sections(), volume, angle) else panic("she sank"),
   )
 

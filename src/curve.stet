@@ -1,5 +1,6 @@
 // A righting curve, worked out from how the hull floats at each angle. Either method can say that.
 import ./hull { Floating, Heel, Point }
+import ./openings { Opening }
 
 // The strips are of no use as the heel nears 90 degrees, so the curve stops short of that.
 pub const last_angle = 80
@@ -13,12 +14,15 @@ pub data Sample {
   lever: F64,       // GZ, in metres
   separation: F64,  // how far the centre of gravity is above that of buoyancy, measured plumb
   buoyancy: Point,  // in the ship's own axes
+  waterline: F64,
 }
 
 pub type Curve {
   pub readonly draft: F64,
   pub readonly gm: F64,
-  pub readonly landmarks: Landmarks?,  // none if she capsizes
+  pub readonly landmarks: Landmarks?,       // none if she capsizes
+  pub readonly opening_angles: List<F64?>,  // in the plan's order, and none for one that's dry
+  pub readonly flooding: Flooding?,         // none if every opening is dry
   whole_degrees: List<Sample>,
 } where whole_degrees.size == last_angle + 1
 
@@ -28,6 +32,17 @@ pub data Landmarks {
   max_lever: F64,        // the largest from there to the vanishing angle
   peak_angle: F64,       // the first angle that has that lever
   vanishing_angle: F64,  // where the lever is next lost, or else the curve's last angle
+}
+
+// Where the first opening reaches the water.
+pub data Flooding { angle: F64 }
+
+pub fn Curve.is_flooded_at(self, angle: F64) -> Bool {
+  @flooding is some(flooding) and flooding.angle <= angle
+}
+
+pub fn Curve.floods_at_rest(self) -> Bool {
+  @landmarks is some(landmarks) and @is_flooded_at(landmarks.list)
 }
 
 pub fn Curve.lever(self, angle: Degrees) -> F64 { @whole_degrees[angle].lever }
@@ -55,7 +70,11 @@ pub spec fn Curve.is_for(self, weight: Weight) -> Bool {
 }
 
 // Heels her toward the side that she lists to, where the levers are shorter.
-pub fn trace<E>(weight: Weight, float_at: fn(F64) -> Floating fails E) -> Curve {
+pub fn trace<E>(
+  weight: Weight,
+  openings: [Opening],
+  float_at: fn(F64) -> Floating fails E,
+) -> Curve {
   claim if succeeds { result.is_for(weight) }
 
   // The searches between whole degrees use the same centre of gravity too.
@@ -67,11 +86,18 @@ pub fn trace<E>(weight: Weight, float_at: fn(F64) -> Floating fails E) -> Curve 
     whole_degrees.push(sample(gravity, F64(angle), float_at(F64(angle))))
   }
 
+  waterlines = whole_degrees.map(point => point.waterline)
+  opening_angles =
+    openings.map(opening => opening.wet_angle(waterlines, angle => float_at(angle).waterline))
+  first_wet = opening_angles.filter_map(angle => angle).min()
+
   upright = float_at(0.0)
   Curve {
     draft: upright.waterline,
     gm: metacentre(upright, weight.volume) - gravity.z,
     landmarks: find_landmarks(whole_degrees, angle => sample(gravity, angle, float_at(angle))),
+    opening_angles,
+    flooding: first_wet.map(angle => Flooding { angle }),
     whole_degrees,
   }
 }
@@ -84,7 +110,13 @@ fn metacentre(upright: Floating, volume: F64) -> F64 {
 fn sample(gravity: Point, angle: F64, floating: Floating) -> Sample {
   heel = Heel(angle)
   (g, b) = (heel.to_water(gravity), heel.to_water(floating.buoyancy))
-  Sample { angle, lever: b.y - g.y, separation: g.z - b.z, buoyancy: floating.buoyancy }
+  Sample {
+    angle,
+    lever: b.y - g.y,
+    separation: g.z - b.z,
+    buoyancy: floating.buoyancy,
+    waterline: floating.waterline,
+  }
 }
 
 // Levers that are closer than this, in metres, may differ only by the arithmetic's noise.

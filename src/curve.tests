@@ -6,6 +6,7 @@ fn curve_of(ship: Ship, volume: F64, height: F64, offset: F64 = 0.0) -> Curve {
   sections = ship.sections()
   trace(
     Weight { volume, gravity: Point { y: offset, z: height } },
+    [],
     angle => clipping.float(sections, volume, angle) else panic("she sank"),
   )
 }
@@ -17,7 +18,7 @@ fn landmarks_of(curve: Curve) -> Landmarks { curve.landmarks else panic("she cap
 // does.
 fn landmarks_for(lever: fn(F64) -> F64) -> Landmarks {
   weight = Weight { volume: 1.0, gravity: Point { y: 0.0, z: 0.0 } }
-  landmarks_of(trace(weight, angle => {
+  landmarks_of(trace(weight, [], angle => {
     buoyancy = Heel(angle).to_ship(Point { y: lever(angle), z: -10.0 })
     Floating { waterline: 1.0, buoyancy, waterplane_inertia: 1.0 }
   }))
@@ -208,7 +209,7 @@ test "a curve that lies along zero isn't searched to the finest step" {
   volume = 2049.999 / ships.sea_water
   weight = Weight { volume, gravity: Point { y: 0.005 / 2050.0, z: 2.5 - 0.0025 / 2050.0 } }
   var looks = 0
-  _ = trace(weight, angle => {
+  _ = trace(weight, [], angle => {
     looks += 1
     expect looks <= 100_000  // Every thousandth of a degree comes to 82,000.
     clipping.float(Ship.barge.sections(), volume, angle) else panic("she sank")

@@ -110,6 +110,60 @@ test "the levers beyond a heavy list count, and the list itself fails nothing" w
   expect has_line(outcome, "vanishing-angle >= 60.0000 79.9999 met 79.9999 met")
 }
 
+fn first_flooded_row(outcome: CommandResult) -> Str? {
+  row = try outcome.stdout.lines().first_where(line => line.ends_with("|flooded"))
+  row.words().first()
+}
+
+const half_depth = "ship barge\ncargo sand 717.5 3\ntank ballast 0\n"
+
+test "each opening's angle is given in the plan's order, and the least floods her" with scenarios {
+  openings_text = "opening mast 25 0\nopening vent 6 -3\nopening vent 5 2.5"
+  outcome = run_on("{half_depth}{openings_text}\nlimit gm >= 1", "check plan --step 1")
+  expect outcome.stdout.contains("""
+    Floods at degrees     45.00   45.00
+
+    The heel at which each opening reaches the water, in degrees:
+    Opening  Height m  Offset m  Clipping  Strips
+    mast       25.000     0.000       dry     dry
+    vent        6.000    -3.000     49.40   49.40
+    vent        5.000     2.500     45.00   45.00
+    """)
+
+  expect first_flooded_row(outcome) == "45"
+  expect has_line(outcome, "45 1.0783 1.0783 -0.04 |flooded")
+}
+
+test "the report says if she's dry, floods at rest or sinks, and a capsized ship has her angles"
+    with scenarios {
+  (cargo, place, floods, angles) = each(
+    ("717.5 3", "8.000 0.500", "dry dry", "dry dry"),
+    ("717.5 3", "2.500 0.000", "at rest at rest", "0.00 0.00"),
+    ("717.5 3 1", "3.500 -5.000", "at rest at rest", "11.31 11.31"),
+    ("717.5 25", "3.500 -5.000", "11.31 11.31", "11.31 11.31"),
+    ("2000 3", "3.500 -5.000", "sinks sinks", "sinks sinks"),
+  )
+
+  outcome =
+    run_on("ship barge\ncargo sand {cargo}\ntank ballast 0\nopening door {place}\nlimit gm >= 1")
+  expect has_line(outcome, "Floods at degrees {floods}")
+    and has_line(outcome, "door {place} {angles}")
+  expect outcome.stdout.contains("|flooded") == (floods is not "dry dry" | "sinks sinks")
+}
+
+test "a row is flooded from the earlier of the two methods' angles" with scenarios {
+  // With one strip, the water always crosses the centreline at her upright draft.
+  (lines, floods, first_row) = each(
+    ("opening porthole 3.49 5", "39.08 28.72", "29"),
+    ("opening vent 6 4\ncargo ore 1332.5 2", "23.80 26.57", "24"),
+  )
+
+  outcome =
+    run_on("ship barge\ntank ballast 0\n{lines}\nlimit gm >= 1", "check plan --strips 1 --step 1")
+  expect has_line(outcome, "Floods at degrees {floods}")
+  expect first_flooded_row(outcome) == first_row
+}
+
 test "a load to port is heeled to port" with scenarios {
   outcome = run_on("{barge}cargo crane 10 5 -4")
   expect has_line(outcome, "Righting lever (GZ) in metres, heeling to port:")

@@ -30,14 +30,17 @@ pub fn write(found: Study, step: Step) -> Text {
   claim ends_in(result, found.verdict())
 
   ship = found.loading.ship
-  layout.page([
+  var paragraphs: List<Text> = [
     "The {ship.name} is {ship.description}, in sea water and held on an even keel.\n",
     weights(found.loading),
     upright(found),
-    righting_curve(found, step),
-    findings(found),
-    "{conclusion(found.verdict())}\n",
-  ])
+  ]
+
+  if not found.openings.is_empty() { paragraphs.push(opening_angles(found)) }
+  paragraphs.push(righting_curve(found, step))
+  paragraphs.push(findings(found))
+  paragraphs.push("{conclusion(found.verdict())}\n")
+  layout.page(paragraphs)
 }
 
 pub table conclusion(verdict: Verdict) -> Str {
@@ -68,16 +71,38 @@ fn by_each(found: Study, cell: fn(Curve) -> Text) -> List<Text> {
 }
 
 fn upright(found: Study) -> Text {
-  labelled([
+  var rows: List<List<Text>> = [
     ["", "Clipping", "Strips"],
     ["Upright draft m"] + by_each(found, righting => fixed(righting.draft, 4)),
     ["GM m"] + by_each(found, righting => fixed(righting.gm, 4)),
     ["Rests at degrees"] + by_each(found, resting_angle),
-  ])
+  ]
+
+  if not found.openings.is_empty() {
+    rows.push(["Floods at degrees"] + by_each(found, flooding_angle))
+  }
+
+  labelled(rows)
 }
 
 fn resting_angle(righting: Curve) -> Text {
   righting.landmarks.map(landmarks => fixed(landmarks.list, 2)) else "capsizes"
+}
+
+fn flooding_angle(righting: Curve) -> Text {
+  if righting.floods_at_rest() { "at rest" } else { angle_or_dry(righting.flooding?.angle) }
+}
+
+fn angle_or_dry(angle: F64?) -> Text { angle.map(wet => fixed(wet, 2)) else "dry" }
+
+fn opening_angles(found: Study) -> Text {
+  var rows: List<List<Text>> = [["Opening", "Height m", "Offset m", "Clipping", "Strips"]]
+  for index, opening in found.openings {
+    angles = by_each(found, righting => angle_or_dry(righting.opening_angles[index]))
+    rows.push([opening.name, "{opening.height}", "{opening.offset}"] + angles)
+  }
+
+  "The heel at which each opening reaches the water, in degrees:\n{labelled(rows)}"
 }
 
 fn righting_curve(found: Study, step: Step) -> Text {
@@ -89,12 +114,13 @@ fn righting_curve(found: Study, step: Step) -> Text {
 
   var rows: List<List<Text>> = [["Heel", "Clipping", "Strips", "Gap mm", ""]]
   for angle in 0..=last_angle by step {
+    is_flooded = clipped.is_flooded_at(F64(angle)) or stripped.is_flooded_at(F64(angle))
     rows.push([
       "{angle}",
       fixed(clipped.lever(angle), 4),
       fixed(stripped.lever(angle), 4),
       millimetres(gaps.gap(clipped, stripped, angle)),
-      bar(clipped.lever(angle) / longest),
+      if is_flooded { "|flooded" } else { bar(clipped.lever(angle) / longest) },
     ])
   }
 

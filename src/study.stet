@@ -5,6 +5,7 @@ import ./hull { Floating, Section }
 import ./limits { Finding, Limit, Verdict, are_findings_of, clears_all }
 import ./loading { Loading }
 import ./older { StripCount, StripHull }
+import ./openings { Opening }
 import ./plan { Plan }
 
 pub const usual_strips = 200
@@ -12,7 +13,12 @@ pub const usual_strips = 200
 // One method's results. There's no curve if she sinks.
 pub data Outcome { curve: Curve?, findings: List<Finding> }
 
-pub data Study { loading: Loading, by_clipping: Outcome, by_strips: Outcome }
+pub data Study {
+  loading: Loading,
+  openings: List<Opening>,
+  by_clipping: Outcome,
+  by_strips: Outcome,
+}
 
 pub fn Study.verdict(self) -> Verdict { limits.verdict(@by_clipping.findings, @by_strips.findings) }
 
@@ -41,7 +47,8 @@ pub fn run(given: Plan, strips: StripCount = usual_strips) -> Study {
       and are_findings_of(result.by_strips.findings, given.limits, result.by_strips.curve)
   }
 
-  // The whole plan is weighed, and both methods are given that weight with its free surfaces.
+  // The whole plan is weighed, and both methods are given that weight with its free surfaces, and
+  // every opening.
   claim if succeeds {
     any loading.weigh(ship, cargo, soundings) returned loaded {
       ship == given.ship
@@ -52,14 +59,17 @@ pub fn run(given: Plan, strips: StripCount = usual_strips) -> Study {
   }
 
   claim if succeeds {
-    any by_clipping(_, weight) returned clipped {
-      identical(weight, result.loading.weight()) and identical(clipped, result.by_clipping.curve)
+    any by_clipping(_, weight, openings) returned clipped {
+      identical(weight, result.loading.weight())
+        and openings == given.openings
+        and identical(clipped, result.by_clipping.curve)
     }
   }
 
   claim if succeeds {
-    any by_strips(_, weight, count) returned stripped {
+    any by_strips(_, weight, openings, count) returned stripped {
       identical(weight, result.loading.weight())
+        and openings == given.openings
         and count == strips
         and identical(stripped, result.by_strips.curve)
     }
@@ -67,10 +77,11 @@ pub fn run(given: Plan, strips: StripCount = usual_strips) -> Study {
 
   loaded = loading.weigh(given.ship, given.cargo, given.soundings)
   (sections, weight) = (given.ship.sections(), loaded.weight())
-  clipped = by_clipping(sections, weight)
-  stripped = by_strips(sections, weight, strips)
+  clipped = by_clipping(sections, weight, given.openings)
+  stripped = by_strips(sections, weight, given.openings, strips)
   Study {
     loading: loaded,
+    openings: given.openings,
     by_clipping: Outcome { findings: limits.judge(given.limits, clipped), curve: clipped },
     by_strips: Outcome { findings: limits.judge(given.limits, stripped), curve: stripped },
   }
@@ -78,13 +89,13 @@ pub fn run(given: Plan, strips: StripCount = usual_strips) -> Study {
 
 data Sinks {}
 
-fn by_clipping(sections: [Section], weight: Weight) -> Curve? {
+fn by_clipping(sections: [Section], weight: Weight, openings: [Opening]) -> Curve? {
   // Neither method borrows the other's answers, which would hide a disagreement.
   claim never uses older.Older
   claim if result is some(righting) { righting.is_for(weight) }
 
   bounds = bounds_of(sections)
-  curve.trace(weight, angle => {
+  curve.trace(weight, openings, angle => {
     floating = clipping.float(sections, weight.volume, angle) else fail Sinks {}
     if bounds.is_awash(floating, angle) { fail Sinks {} }
     floating
@@ -93,13 +104,18 @@ fn by_clipping(sections: [Section], weight: Weight) -> Curve? {
   }
 }
 
-fn by_strips(sections: [Section], weight: Weight, strips: StripCount) -> Curve? {
+fn by_strips(
+  sections: [Section],
+  weight: Weight,
+  openings: [Opening],
+  strips: StripCount,
+) -> Curve? {
   claim never uses clipping.float
   claim if succeeds and result is some(righting) { righting.is_for(weight) }
 
   strip_hull = StripHull.cut(sections, strips)
   bounds = bounds_of(sections)
-  curve.trace(weight, angle => {
+  curve.trace(weight, openings, angle => {
     floating = strip_hull.float(weight.volume, angle) else fail Sinks {}
     if not bounds.allow(floating, angle) { fail WrongStrips { angle } }
     if bounds.is_awash(floating, angle) { fail Sinks {} }

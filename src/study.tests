@@ -69,8 +69,8 @@ test "by both methods, free surfaces take their rise off GM, and shorten every l
   // This is the same load with its liquids frozen.
   frozen = Weight { volume: total.tonnes / 1.025, gravity: total.centre }
   for (outcome, if_frozen) in [
-    (found.by_clipping, by_clipping(given.ship.sections(), frozen)),
-    (found.by_strips, by_strips(given.ship.sections(), frozen, 20)),
+    (found.by_clipping, by_clipping(given.ship.sections(), frozen, [])),
+    (found.by_strips, by_strips(given.ship.sections(), frozen, [], 20)),
   ] {
     (slack, solid) = (curve_in(outcome), if_frozen else panic("she sank"))
     expect slack.draft == solid.draft and slack.gm.is_near(solid.gm - rise, 1e-12)
