@@ -87,3 +87,22 @@ The listed load rests where t (GM + BM t² / 2) = e, so t = 0.11476. The other f
 | At | 27.445° | 32.862° | 37.255° |
 | Vanishes | beyond 80° | beyond 80° | 76.896° |
 | Area from 0° to 30°, m·rad | 0.66801 | 0.19087 | 0.19646 |
+
+# Openings
+An opening that's z above the keel and y to the low side is reached when the water at y has risen to z. The three shapes above give the water's height there:
+
+| Shape | The waterline passes through | Its height at y |
+|-|-|-|
+| 1 | the centreline, at her draft | T + y t |
+| 2, below half depth | the bottom, b from the low side | √(2S t) − (5 − y) t |
+| 2, above half depth | the deck, b from the high side | 5 − √(2S t) + (5 + y) t |
+| 3 | half depth, w from the low side | 2.5 + (y − 5 + w) t |
+
+plans/barge-openings.plan is the deep load, where T = 4, S = 10 and w = 8. Her deck's edge goes under at t = 0.2, which is 11.31°, and her bilge comes out at t = 1.25, which is 51.34°.
+
+- **Before her deck goes under.** The door is 4.5 m up and 5 m out. 4 + 5t = 4.5, so t = 0.1, and **she floods at 5.7106°**.
+- **After it.** The vent is 6 m up and 4 m out. 5 − √(20t) + 9t = 6 is a quadratic in √t, so √t = (√20 + √56) / 18 = 0.664192 and t = 0.441151. Without the door, **she floods at 23.8047°**. Turning her upright waterline about the centreline would have given 26.57°, which flatters her.
+- **After her bilge comes out too.** The funnel is 9 m up on the centreline. 2.5 + 3t = 9, so t = 2.16667, which is **65.2249°**.
+- The masthead would need t = 7.5. That's 82.41°, so it's **dry**.
+
+The water can also rise and fall again. With the light load, S = 10, and its height at y = 2.5 is √(20t) − 2.5t. That's greatest at t = 0.8, where it's exactly 2 m. So an opening there only grazes the water, and floods her at **38.66°**, while one a millimetre higher is dry.

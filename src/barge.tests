@@ -10,6 +10,7 @@ import ./study { Outcome }
 const light: Str = embed "../plans/barge-light.plan"
 const deep: Str = embed "../plans/barge-deep.plan"
 const listed: Str = embed "../plans/barge-listed.plan"
+const with_openings: Str = embed "../plans/barge-openings.plan"
 
 data ByHand { draft: F64, kg: F64, offset: F64 = 0.0 }
 
@@ -219,4 +220,67 @@ test "the rise after a trough counts only if the trough keeps her lever, however
   lever = 0.1.powi(smallness) * if is_lost { -1.0 } else { 1.0 }
   draft = 5.0 - F64(freeboard) / 1000.0
   expect_scanned_landmarks(ByHand.level_at(draft, F64(trough) / 100.0, lever))
+}
+
+test "the openings are reached where the answers by hand say, before and after her deck is under" {
+  found = study.run(plan.parse(with_openings))
+  for (outcome, within) in [(found.by_clipping, 0.00005), (found.by_strips, 0.005)] {
+    angles = curve_in(outcome).opening_angles
+    for index, by_hand in [5.7106, 23.8047, 65.2249] {
+      expect angles[index] is some(angle) and angle.is_near(by_hand, within)
+    }
+
+    expect angles[3] is none and curve_in(outcome).flooding?.angle == angles[0]
+  }
+}
+
+// The least heel at which the water reaches an opening, by solving each shape's formula for t.
+fn wet_angle_by_hand(draft: F64, y: F64, z: F64) -> F64? {
+  if z <= draft { return 0.0 }
+  smaller = min(10.0 * draft, 50.0 - 10.0 * draft)
+  (first_corner, second_corner, k) = (smaller / 50.0, 12.5 / smaller, (2.0 * smaller).sqrt())
+  walls = (z - draft) / y
+  root = if draft <= 2.5 {
+    2.0 * z / (k + (k * k - 4.0 * (5.0 - y) * z).sqrt())
+  } else {
+    (k + (k * k + 4.0 * (5.0 + y) * (z - 5.0)).sqrt()) / (2.0 * (5.0 + y))
+  }
+
+  trapezium = (z - 2.5) / (y - 5.0 + 2.0 * draft)
+  t = if walls <= first_corner {
+    walls
+  } else if first_corner <= root * root <= second_corner {
+    root * root
+  } else if trapezium >= second_corner {
+    trapezium
+  } else {
+    return none
+  }
+
+  angle = t.atan().to_degrees()
+  if angle <= 80.0 { angle } else { none }
+}
+
+type Cargo = Int where 0 <= it < 1_742_500  // in kilograms, up to one short of sinking
+type Above = Int where 0 <= it <= 8000      // in millimetres
+type Out = Int where -5000 <= it <= 5000    // the same
+
+test "at any draft, an opening's angle is the formulas', or up to a millionth of a degree less" (
+  kilograms: Cargo,
+  is_from_full: Bool,
+  above: Above,
+  out: Out,
+) {
+  cargo = F64(if is_from_full { 1_742_499 - kilograms } else { kilograms }) / 1000.0
+  draft = (307.5 + cargo) / 410.0
+
+  // Starting from just under the water makes most of them reach it.
+  (y, z) = (F64(out) / 1000.0, ((draft * 1000.0).floor() + F64(above)) / 1000.0)
+  text = "ship barge\ncargo ore {cargo} 2\ntank ballast 0\nopening vent {z} {y}\nlimit gm >= 0"
+  found = curve_in(study.run(plan.parse(text), 2).by_clipping).opening_angles[0]
+  if wet_angle_by_hand(draft, y.abs(), z) is some(exact) {
+    expect found is some(angle) and exact - 1e-6 <= angle <= exact
+  } else {
+    expect found is none
+  }
 }
