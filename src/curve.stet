@@ -35,7 +35,7 @@ pub data Landmarks {
 }
 
 // Where the first opening reaches the water.
-pub data Flooding { angle: F64 }
+pub data Flooding { angle: F64, separation: F64 }
 
 pub fn Curve.is_flooded_at(self, angle: F64) -> Bool {
   @flooding is some(flooding) and flooding.angle <= angle
@@ -52,6 +52,10 @@ pub fn Curve.lever(self, angle: Degrees) -> F64 { @whole_degrees[angle].lever }
 // steps of angle, whose error could flatter a load.
 pub fn Curve.area(self, from: Degrees, to: Degrees) -> F64 {
   @whole_degrees[to].separation - @whole_degrees[from].separation
+}
+
+pub fn Curve.area_until(self, from: Degrees, flooding: Flooding) -> F64 {
+  flooding.separation - @whole_degrees[from].separation
 }
 
 // Says that the GM, and the lever at every whole degree, were taken about this centre of gravity.
@@ -97,7 +101,10 @@ pub fn trace<E>(
     gm: metacentre(upright, weight.volume) - gravity.z,
     landmarks: find_landmarks(whole_degrees, angle => sample(gravity, angle, float_at(angle))),
     opening_angles,
-    flooding: first_wet.map(angle => Flooding { angle }),
+    flooding: first_wet.map(angle => Flooding {
+      angle,
+      separation: sample(gravity, angle, float_at(angle)).separation,
+    }),
     whole_degrees,
   }
 }

@@ -48,11 +48,21 @@ pub spec fn clears(value: F64, limit: Limit, margin: F64) -> Bool {
   }
 }
 
-// What a measure comes to on a curve, or none if she sinks or capsizes. `value_of` is checked
-// against this, so keep the two apart.
+// What a measure comes to on a curve, or none if she sinks, capsizes or floods first. `value_of` is
+// checked against this, so keep the two apart.
 pub spec fn measured(measure: Measure, afloat: Curve?) -> F64? {
   some(righting) = afloat else return none
   some(landmarks) = righting.landmarks else return none
+  if righting.flooding is some(flooding) {
+    if flooding.angle <= landmarks.list { return none }
+    match measure {
+      :gz(angle) | :area(angle, _) if F64(angle) >= flooding.angle => return none
+      :area(from, to) if F64(to) >= flooding.angle =>
+        return min(righting.area_until(from, flooding), righting.area(from, to))
+      else => {}
+    }
+  }
+
   match measure {
     :draft => righting.draft
     :gm => righting.gm
@@ -88,7 +98,7 @@ pub spec fn keeps_to(figure: Figure, limit: Limit) -> Bool {
 
 pub type Finding {
   pub readonly limit: Limit,
-  pub readonly value: F64?,      // as it was computed, or none if she sinks or capsizes
+  pub readonly value: F64?,  // as it was computed, or none if she sinks, capsizes or floods first
   pub readonly figure: Figure?,  // rounded against the load, to be judged and printed
   pub readonly is_met: Bool,
 }
@@ -131,13 +141,21 @@ pub fn judge(limits: [Limit], righting: Curve?) -> List<Finding> {
     every finding in result { not finding.is_met }
   }
 
+  // **A ship that floods at rest meets no limit.**
+  claim if righting?.landmarks is some(landmarks)
+      and righting?.flooding is some(flooding)
+      and flooding.angle <= landmarks.list {
+    every finding in result { not finding.is_met and finding.figure is none }
+  }
+
   limits.map(limit => Finding(limit, value_of(limit.measure, righting)))
 }
 
 fn value_of(measure: Measure, afloat: Curve?) -> F64? {
   righting = try afloat
   landmarks = try righting.landmarks
-  match measure {
+  if righting.floods_at_rest() { return none }
+  watertight = match measure {
     :draft => righting.draft
     :list => landmarks.list
     :gm => righting.gm
@@ -146,6 +164,15 @@ fn value_of(measure: Measure, afloat: Curve?) -> F64? {
     :peak_angle => landmarks.peak_angle
     :vanishing_angle => landmarks.vanishing_angle
     :area(from, to) => righting.area(from, to)
+  }
+
+  // An opening can only take away from a figure, even where it cuts off levers that heel her.
+  flooding = righting.flooding else return watertight
+  match measure {
+    :gz(angle) | :area(angle, _) if righting.is_flooded_at(F64(angle)) => none
+    :area(from, to) if righting.is_flooded_at(F64(to)) =>
+      min(righting.area_until(from, flooding), watertight)
+    else => watertight
   }
 }
 

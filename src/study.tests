@@ -99,6 +99,42 @@ test "a lever that's lost for under a thousandth of a degree still ends what cou
   expect found.by_clipping.findings.map(finding => finding.is_met) == [true, false, false]
 }
 
+// The figures by clipping, for a barge at half depth with these lines in her plan.
+fn figures_with(lines: Str, bounds: [Str]) -> List<Text> {
+  limits_text = bounds.map(bound => "limit {bound}\n").join("")
+  found = run(plan.parse("ship barge\ntank ballast 0\n{lines}\n{limits_text}"))
+  found.by_clipping.findings.map(finding => finding.figure.map(figure => "{figure}") else "none")
+}
+
+test "a lever or an area has no figure from the flooding angle on" {
+  bounds = ["gz 44 >= 0", "gz 45 >= 0", "gz 46 >= 0", "area 44 50 >= 0", "area 45 50 >= 0"]
+  expect figures_with("cargo sand 717.5 3\nopening hatch 5 2.5", bounds)
+    == ["1.0947", "none", "none", "0.0189", "none"]
+}
+
+test "an area that runs past the flooding angle gains nothing there, and loses what it would have" {
+  // Her lever vanishes at 47.5 degrees, and she floods at 45.
+  (boxes, bounds) = ("cargo boxes 717.5 5", ["area 0 30 >= 0", "area 0 47 >= 0", "area 0 80 >= 0"])
+  [to_30, to_47, to_80] = figures_with(boxes, bounds) else panic("there are three")
+  [to_45] = figures_with(boxes, ["area 0 45 >= 0"]) else panic("there's one")
+  expect to_45 != to_47 and to_80.starts_with("-")
+  expect figures_with("{boxes}\nopening hatch 5 2.5", bounds) == [to_30, to_45, to_80]
+}
+
+test "a ship floods at rest if an opening is under by then, whether she's upright, lists or lolls" {
+  // By the wall-sided formula she lists to 19.761 degrees, or lolls to 16.682.
+  (cargo, under, clear) = each(
+    ("sand 717.5 3", "2.5 5", "2.501 5"),
+    ("sand 717.5 3 1", "4.296 -5", "4.297 -5"),
+    ("sand 717.5 5.69", "3.998 5", "3.999 5"),
+  )
+
+  bounds = ["draft <= 9", "list <= 30", "gm >= -1", "vanishing-angle >= 0"]
+  expect figures_with("cargo {cargo}\nopening door {under}", bounds).all(figure => figure == "none")
+  expect figures_with("cargo {cargo}\nopening door {clear}", bounds)
+    == figures_with("cargo {cargo}", bounds)
+}
+
 test "an impossible answer from the strips is caught" {
   fair = Floating {
     waterline: 2.5,
