@@ -35,7 +35,11 @@ pub data Landmarks {
 }
 
 // Where the first opening reaches the water.
-pub data Flooding { angle: F64, separation: F64 }
+pub data Flooding {
+  angle: F64,
+  separation: F64,
+  landmarks: Landmarks?,  // of the curve as far as here, or none if she has no lever by then
+}
 
 pub fn Curve.is_flooded_at(self, angle: F64) -> Bool {
   @flooding is some(flooding) and flooding.angle <= angle
@@ -96,15 +100,15 @@ pub fn trace<E>(
   first_wet = opening_angles.filter_map(angle => angle).min()
 
   upright = float_at(0.0)
+  points = search(whole_degrees, angle => sample(gravity, angle, float_at(angle)))
   Curve {
     draft: upright.waterline,
     gm: metacentre(upright, weight.volume) - gravity.z,
-    landmarks: find_landmarks(whole_degrees, angle => sample(gravity, angle, float_at(angle))),
+    landmarks: landmarks_in(points),
     opening_angles,
-    flooding: first_wet.map(angle => Flooding {
-      angle,
-      separation: sample(gravity, angle, float_at(angle)).separation,
-    }),
+    flooding: first_wet.map(
+      wet => cut_off(points, wet, angle => sample(gravity, angle, float_at(angle)))
+    ),
     whole_degrees,
   }
 }
@@ -146,12 +150,22 @@ spec fn ends_by_loss(points: [Sample]) -> Bool {
   }
 }
 
-fn find_landmarks<E>(whole_degrees: [Sample], at: fn(F64) -> Sample fails E) -> Landmarks? {
+// Searches again with the curve ending at the flooding angle, since a lower hump may now be its
+// peak. It starts from the first search's points, so that a loss of the lever that was found stays
+// found.
+fn cut_off<E>(points: [Sample], angle: F64, at: fn(F64) -> Sample fails E) -> Flooding {
+  end = at(angle)
+  dry = search(points.filter(point => point.angle < angle) + [end], at)
+  Flooding { angle, separation: end.separation, landmarks: landmarks_in(dry) }
+}
+
+// Adds points until the landmarks can be read from them.
+fn search<E>(start: [Sample], at: fn(F64) -> Sample fails E) -> List<Sample> {
   // A closer look can find an earlier loss, and then the peak before that has still to be found.
-  var points = until_lost(whole_degrees)
+  var points = until_lost(start)
   loop {
     closer = look_closer(points, at)
-    if closer.size == points.size { return landmarks_in(points) }
+    if closer.size == points.size { return points }
     points = until_lost(closer)
   }
 }

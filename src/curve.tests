@@ -16,12 +16,20 @@ fn landmarks_of(curve: Curve) -> Landmarks { curve.landmarks else panic("she cap
 // Traces a made-up curve, by putting the centre of buoyancy where it gives the wanted lever. That's
 // 10 m under the centre of gravity, so that it always moves toward the low side, as a real one
 // does.
-fn landmarks_for(lever: fn(F64) -> F64) -> Landmarks {
+fn made_up(openings: [Opening], lever: fn(F64) -> F64, waterline: fn(F64) -> F64) -> Curve {
   weight = Weight { volume: 1.0, gravity: Point { y: 0.0, z: 0.0 } }
-  landmarks_of(trace(weight, [], angle => {
+  trace(weight, openings, angle => {
     buoyancy = Heel(angle).to_ship(Point { y: lever(angle), z: -10.0 })
-    Floating { waterline: 1.0, buoyancy, waterplane_inertia: 1.0 }
-  }))
+    Floating { waterline: waterline(angle), buoyancy, waterplane_inertia: 1.0 }
+  })
+}
+
+fn landmarks_for(lever: fn(F64) -> F64) -> Landmarks { landmarks_of(made_up([], lever, _ => 1.0)) }
+
+// The landmarks up to `floods_at`, where the water reaches an opening at the keel.
+fn landmarks_until(floods_at: F64, lever: fn(F64) -> F64) -> Landmarks {
+  keel = Opening { name: "keel", height: 0, offset: 0 }
+  made_up([keel], lever, angle => angle - floods_at).flooding?.landmarks else panic("she has none")
 }
 
 fn is_just_below(found: F64, exact: F64) -> Bool { exact - 0.003 <= found <= exact }
@@ -69,6 +77,38 @@ test "of two humps, the higher counts even if whole degrees make it look lower" 
   })
 
   expect is_just_below(landmarks.peak_angle, 20.5)
+}
+
+test "a lower hump is the peak if she floods before the higher one overtakes it" {
+  // The second hump passes 1 at 32 degrees.
+  (floods_at, peak, lever) = each((31.99, 20.3, 1.0), (32.5, 32.5, 1.0275), (60.0, 35.0, 1.09))
+  landmarks = landmarks_until(floods_at, angle => {
+    max(1.0 - ((angle - 20.3) / 10.0).powi(2), 1.09 - ((angle - 35.0) / 10.0).powi(2))
+  })
+
+  expect is_just_below(landmarks.peak_angle, peak) and landmarks.max_lever.is_near(lever, 1e-7)
+}
+
+test "a lever that's regained before she floods still doesn't count" {
+  landmarks =
+    landmarks_until(each(40.5, 70.0), angle => angle * (angle - 40.3) * (angle - 40.4) / 1e5)
+  expect landmarks.peak_angle.is_near(13.45, 0.003)
+}
+
+type Flood = Int where 1_000_000 <= it <= 79_000_000  // in millionths of a degree
+
+test "whatever the levers beyond the flooding angle are, they make no difference to the peak" (
+  flood: Flood,
+  slope: i8,
+) {
+  floods_at = F64(flood) / 1e6
+  landmarks = landmarks_until(floods_at, angle => {
+    (2.0 * angle).to_radians().sin() + F64(slope) / 1000.0 * max(angle - floods_at, 0.0)
+  })
+
+  peak = min(floods_at, 45.0)
+  expect is_just_below(landmarks.peak_angle, peak)
+  expect -1e-7 <= landmarks.max_lever - (2.0 * peak).to_radians().sin() <= 1e-12
 }
 
 test "a lever that's lost only between two whole degrees still vanishes there" {

@@ -59,6 +59,8 @@ pub spec fn measured(measure: Measure, afloat: Curve?) -> F64? {
       :gz(angle) | :area(angle, _) if F64(angle) >= flooding.angle => return none
       :area(from, to) if F64(to) >= flooding.angle =>
         return min(righting.area_until(from, flooding), righting.area(from, to))
+      :max_gz => return flooding.landmarks.map(dry => min(dry.max_lever, landmarks.max_lever))
+      :peak_angle => return flooding.landmarks.map(dry => min(dry.peak_angle, landmarks.peak_angle))
       else => {}
     }
   }
@@ -166,12 +168,15 @@ fn value_of(measure: Measure, afloat: Curve?) -> F64? {
     :area(from, to) => righting.area(from, to)
   }
 
-  // An opening can only take away from a figure, even where it cuts off levers that heel her.
+  // An opening can only take away from a figure, even where it cuts off levers that heel her, or
+  // the search that ends there comes a hair closer to the peak.
   flooding = righting.flooding else return watertight
   match measure {
     :gz(angle) | :area(angle, _) if righting.is_flooded_at(F64(angle)) => none
     :area(from, to) if righting.is_flooded_at(F64(to)) =>
       min(righting.area_until(from, flooding), watertight)
+    :max_gz => min((try flooding.landmarks).max_lever, watertight)
+    :peak_angle => min((try flooding.landmarks).peak_angle, watertight)
     else => watertight
   }
 }

@@ -121,6 +121,64 @@ test "an area that runs past the flooding angle gains nothing there, and loses w
   expect figures_with("{boxes}\nopening hatch 5 2.5", bounds) == [to_30, to_45, to_80]
 }
 
+test "the largest lever is the one at the flooding angle, if the curve is still rising there" {
+  // Her centre of gravity is 3.1447 m up. She floods at 20.0015 degrees, where the
+  // wall-sided formula gives 0.56761 m.
+  bounds = ["max-gz >= 0", "peak-angle >= 0", "vanishing-angle >= 0"]
+  [lever, peak, vanishing] = figures_with("cargo sand 717.5 3.421\nopening door 3.956 4", bounds)
+    else panic("there are three")
+  expect lever == "0.5676" and peak.starts_with("20.00") and vanishing.starts_with("72.6")
+}
+
+type Kilograms = Int where 0 <= it <= 1_700_000
+type Millimetres = Int where 0 <= it <= 5000
+type FewStrips = Int where 1 <= it <= 30
+
+// Coarse strips have jagged curves, on which a second search is likeliest to find something new.
+test "openings never improve a figure, and change none but those that the levers decide" (
+  ship: Ship,
+  kilograms: Kilograms,
+  up: Millimetres,
+  across: Millimetres,
+  places: [(Millimetres, Millimetres); 2],
+  strips: FewStrips,
+  from: curve.Degrees,
+) {
+  (height, offset) = (Metres.units(1000 + up), Metres.units(across / 10))
+  cargo = Cargo { name: "ore", tonnes: Tonnes.units(kilograms), height, offset }
+  kept: List<limits.Measure> = [:draft, :list, :gm, :vanishing_angle]
+  measures = kept + [:max_gz, :peak_angle, :gz(from), :area(0, from), :area(from, 80)]
+  given = Plan {
+    ship,
+    cargo: [cargo],
+    limits: measures.map(measure => Limit { measure, bound: 0 }),
+  }
+
+  openings = places.map(((z, y)) => Opening {
+    name: "vent",
+    height: Metres.units(4000 + z),
+    offset: Metres.units(5000 - y),
+  })
+
+  (closed, open) = (run(given, strips), run(Plan { ..given, openings }, strips))
+  for (without, with_them) in [
+    (closed.by_clipping, open.by_clipping),
+    (closed.by_strips, open.by_strips),
+  ] {
+    righting = with_them.curve else continue
+    for index, finding in with_them.findings {
+      before = without.findings[index]
+      if righting.floods_at_rest() {
+        expect finding.value is none
+      } else if righting.flooding is none or index < kept.size {
+        expect finding.value == before.value
+      } else if finding.value is some(value) {
+        expect before.value is some(whole) and value <= whole
+      }
+    }
+  }
+}
+
 test "a ship floods at rest if an opening is under by then, whether she's upright, lists or lolls" {
   // By the wall-sided formula she lists to 19.761 degrees, or lolls to 16.682.
   (cargo, under, clear) = each(
