@@ -12,3 +12,4 @@ opening masthead  25      0
 
 limit gm >= 0.15
 limit gz 5 >= 0.1
+limit flooding-angle >= 5.7

@@ -41,6 +41,9 @@ pub data Flooding {
   landmarks: Landmarks?,  // of the curve as far as here, or none if she has no lever by then
 }
 
+// If every opening is dry, this is taken to be where the curve ends.
+pub fn Curve.flooding_angle(self) -> F64 { @flooding?.angle else F64(last_angle) }
+
 pub fn Curve.is_flooded_at(self, angle: F64) -> Bool {
   @flooding is some(flooding) and flooding.angle <= angle
 }

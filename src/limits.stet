@@ -12,6 +12,7 @@ pub type Measure =
   | max_gz
   | peak_angle
   | vanishing_angle
+  | flooding_angle
   | area(Degrees, Degrees)
 
 // More draft or list is worse, and more of anything else is better.
@@ -27,6 +28,7 @@ pub fn Measure.words(self) -> Text {
     :max_gz => "max-gz"
     :peak_angle => "peak-angle"
     :vanishing_angle => "vanishing-angle"
+    :flooding_angle => "flooding-angle"
     :area(from, to) => "area {from} {to}"
   }
 }
@@ -74,6 +76,7 @@ pub spec fn measured(measure: Measure, afloat: Curve?) -> F64? {
     :max_gz => landmarks.max_lever
     :peak_angle => landmarks.peak_angle
     :vanishing_angle => landmarks.vanishing_angle
+    :flooding_angle => righting.flooding?.angle else 80.0
   }
 }
 
@@ -165,6 +168,7 @@ fn value_of(measure: Measure, afloat: Curve?) -> F64? {
     :max_gz => landmarks.max_lever
     :peak_angle => landmarks.peak_angle
     :vanishing_angle => landmarks.vanishing_angle
+    :flooding_angle => righting.flooding_angle()
     :area(from, to) => righting.area(from, to)
   }
 

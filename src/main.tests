@@ -7,7 +7,9 @@ import ./ships { Ship }
 const barge: Str = embed "../plans/barge.plan"
 const coaster: Str = embed "../plans/coaster.plan"
 const coaster_slack: Str = embed "../plans/coaster-slack.plan"
+const coaster_openings: Str = embed "../plans/coaster-openings.plan"
 const barge_report: Str = embed "../test/barge.out"
+const coaster_openings_report: Str = embed "../test/coaster-openings.out"
 
 // Runs a command on a machine that has `text` in a file named plan.
 fn run_on(text: Str, arguments: Str = "check plan") -> CommandResult {
@@ -162,6 +164,143 @@ test "a row is flooded from the earlier of the two methods' angles" with scenari
     run_on("ship barge\ntank ballast 0\n{lines}\nlimit gm >= 1", "check plan --strips 1 --step 1")
   expect has_line(outcome, "Floods at degrees {floods}")
   expect first_flooded_row(outcome) == first_row
+}
+
+test "the coaster's vent floods her before the levers that she passed on" with scenarios {
+  text = """
+    ship coaster
+    cargo grain-aft 620 2.9
+    cargo grain-fore 540 3.0
+    cargo timber 90 6.4 0.4
+    tank fore-peak 0
+    tank ballast-port 0.35
+    tank ballast-starboard 0.35
+    tank fuel-port 2.6
+    tank fuel-starboard 2.4
+    tank fresh-water 1.5
+    opening hatch 6.1 3.5
+    opening vent 6.3 -4.5
+    limit gm >= 0.15
+    limit flooding-angle >= 25
+    limit gz 29 >= 0.2
+    limit gz 30 >= 0.2
+    limit max-gz >= 0.25
+    limit area 0 40 >= 0.09
+    limit area 30 40 >= 0.03
+    """
+
+  outcome = run_on(text, "check plan --step 10")
+  expect outcome.exit_code == 1
+  expect has_line(outcome, "Floods at degrees 29.42 29.42")
+  expect has_line(outcome, "gm >= 0.1500 1.1267 met 1.1309 met")
+  expect has_line(outcome, "flooding-angle >= 25.0000 29.4175 met 29.4179 met")
+  expect has_line(outcome, "gz 29 >= 0.2000 0.5168 met 0.5169 met")
+  expect has_line(outcome, "gz 30 >= 0.2000 none MISSED none MISSED")
+  expect has_line(outcome, "max-gz >= 0.2500 0.5179 met 0.5179 met")
+  expect has_line(outcome, "area 0 40 >= 0.0900 0.1456 met 0.1457 met")
+  expect has_line(outcome, "area 30 40 >= 0.0300 none MISSED none MISSED")
+}
+
+test "an opening that touches at exactly 45 degrees has flooded her by then" with scenarios {
+  text = """
+    ship barge
+    cargo sand 717.5 3
+    tank ballast 0
+    limit flooding-angle >= 45
+    opening hatch 5 2.5
+    opening mast 25 0
+    limit gz 44 >= 0.2
+    limit gz 45 >= 0.2
+    limit area 45 50 >= 0
+    """
+
+  outcome = run_on(text, "check plan --step 15")
+  expect outcome.exit_code == 1
+  expect has_line(outcome, "Floods at degrees 45.00 45.00")
+  expect has_line(outcome, "flooding-angle >= 45.0000 44.9999 MISSED 44.9999 MISSED")
+  expect has_line(outcome, "gz 44 >= 0.2000 1.0947 met 1.0947 met")
+  expect has_line(outcome, "gz 45 >= 0.2000 none MISSED none MISSED")
+  expect has_line(outcome, "area 45 50 >= 0.0000 none MISSED none MISSED")
+}
+
+test "an area that runs past the flooding angle stops there" with scenarios {
+  text = """
+    ship barge
+    cargo boxes 717.5 5
+    tank ballast 0
+    opening vent 6 3
+    limit flooding-angle >= 40
+    limit area 0 30 >= 0.055
+    limit area 0 60 >= 0.01
+    """
+
+  outcome = run_on(text, "check plan --step 20")
+  expect outcome.exit_code == 0
+  expect has_line(outcome, "Floods at degrees 49.40 49.40")
+  expect has_line(outcome, "flooding-angle >= 40.0000 49.3987 met 49.3987 met")
+  expect has_line(outcome, "area 0 30 >= 0.0550 0.0780 met 0.0780 met")
+  expect has_line(outcome, "area 0 60 >= 0.0100 0.1002 met 0.1001 met")
+}
+
+test "a ship that floods at rest meets no limit" with scenarios {
+  text = """
+    ship barge
+    cargo sand 717.5 3 1
+    tank ballast 0
+    opening door 3.5 -5
+    limit draft <= 3
+    limit flooding-angle >= 5
+    """
+
+  outcome = run_on(text, "check plan --step 20")
+  expect outcome.exit_code == 1
+  expect has_line(outcome, "Floods at degrees at rest at rest")
+  expect has_line(outcome, "draft <= 3.0000 none MISSED none MISSED")
+  expect has_line(outcome, "flooding-angle >= 5.0000 none MISSED none MISSED")
+}
+
+test "I'm told when the methods' flooding angles split the verdict" with scenarios {
+  text = """
+    ship barge
+    tank ballast 0
+    opening porthole 3.5 5
+    limit flooding-angle >= 39.17
+    """
+
+  outcome = run_on(text, "check plan --step 40 --strips 10")
+  expect outcome.exit_code == 3
+  expect has_line(outcome, "Floods at degrees 39.24 39.09")
+  expect has_line(
+    outcome,
+    "flooding-angle >= 39.1700 39.2373 met 39.0938 MISSED the methods disagree",
+  )
+}
+
+test "dry openings are taken as 80 degrees, and spare the lever there" with scenarios {
+  text = """
+    ship barge
+    cargo sand 717.5 3
+    tank ballast 0
+    opening mast 8 0.5
+    limit flooding-angle >= 79.9
+    limit gz 80 >= -1
+    """
+
+  outcome = run_on(text, "check plan --step 40")
+  expect outcome.exit_code == 0
+  expect has_line(outcome, "Floods at degrees dry dry")
+  expect has_line(outcome, "flooding-angle >= 79.9000 79.9999 met 79.9999 met")
+  expect has_line(outcome, "gz 80 >= -1.0000 0.0159 met 0.0158 met")
+}
+
+test "a limit on flooding is refused without an opening, by every command" with scenarios {
+  command = each("check plan", "compare plan", "invent plan 1")
+  expect run_on("{half_depth}limit flooding-angle >= 40", command)
+    == refused("there's a limit on flooding-angle, but no opening to flood by")
+}
+
+test "the coaster's sample plan fails once her openings are in it" with scenarios {
+  expect run_on(coaster_openings) == CommandResult { exit_code: 1, stdout: coaster_openings_report }
 }
 
 test "a load to port is heeled to port" with scenarios {

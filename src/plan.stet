@@ -44,6 +44,11 @@ pub fn parse(text: Str) -> Plan {
 
   claim if succeeds { not result.limits.is_empty() }
 
+  // Nor does one meet a limit on flooding for want of an opening.
+  claim if succeeds and result.openings.is_empty() {
+    every limit in result.limits { limit.measure is not :flooding_angle }
+  }
+
   var so_far: Plan? = none
   for index, line in text.trim_prefix("\u{feff}").lines() {
     (statement, comment) = line.cut('#')
@@ -72,6 +77,10 @@ pub fn parse(text: Str) -> Plan {
 
   if plan.limits.is_empty() {
     fail Mistake { message: "there's no limit to judge the load by" }
+  }
+
+  if plan.openings.is_empty() and plan.limits.any(limit => limit.measure is :flooding_angle) {
+    fail Mistake { message: "there's a limit on flooding-angle, but no opening to flood by" }
   }
 
   plan
@@ -160,7 +169,7 @@ fn parse_limit(words: [Str]) -> Limit {
   }
 
   bound = number<Figure>(words[words.size - 1])
-  if measure is :peak_angle | :vanishing_angle and bound >= Figure(last_angle) {
+  if measure is :peak_angle | :vanishing_angle | :flooding_angle and bound >= Figure(last_angle) {
     fail expected("an angle below {last_angle} degrees, where the curve ends")
   }
 
@@ -176,6 +185,7 @@ fn parse_measure(words: [Str]) -> Measure {
     ["max-gz"] => :max_gz
     ["peak-angle"] => :peak_angle
     ["vanishing-angle"] => :vanishing_angle
+    ["flooding-angle"] => :flooding_angle
     ["area", first, last] => {
       (from, to) = (parse_degrees(first), parse_degrees(last))
       if from >= to {
@@ -185,7 +195,7 @@ fn parse_measure(words: [Str]) -> Measure {
       :area(from, to)
     }
     else => fail expected(
-      "draft, list, gm, gz ANGLE, max-gz, peak-angle, vanishing-angle or area FROM TO"
+      "draft, list, gm, gz ANGLE, max-gz, peak-angle, vanishing-angle, flooding-angle or area FROM TO"
     )
   }
 }

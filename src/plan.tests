@@ -28,7 +28,7 @@ test "a plan is read, with its comments, blank lines and Windows line ends" {
 test "every kind of limit reads back exactly" (measure: Measure, units: i16) {
   if measure is :area(from, to) and from >= to { return }
   limit = Limit { measure, bound: Figure.units(units) }
-  expect parse("{smallest}limit {limit.words()}").limits[1] == limit
+  expect parse("{smallest}limit {limit.words()}\nopening vent 6 3").limits[1] == limit
 }
 
 test "a bad line is refused with its number" {
@@ -58,6 +58,8 @@ test "a bad line is refused with its number" {
     ("limit gz 81 >= 1", "expected whole degrees from 0 to 80, not `81`"),
     ("limit area 30 30 >= 1", "expected an area from a smaller angle to a larger one"),
     ("limit vanishing-angle >= 80", "expected an angle below 80 degrees, where the curve ends"),
+    ("limit flooding-angle >= 80", "expected an angle below 80 degrees, where the curve ends"),
+    ("limit flooding-angle <= 40", "expected `>=` after `flooding-angle`"),
   )
 
   expect refusal("{smallest}{line}") == "line 4: {message}"
@@ -134,6 +136,8 @@ test "a plan that leaves something out is refused" {
   expect refusal("ship barge\nlimit gm >= 0")
     == "there's no sounding for ballast; write 0 if it's empty"
   expect refusal("ship barge\ntank ballast 0") == "there's no limit to judge the load by"
+  expect refusal("{smallest}limit flooding-angle >= 40\n# opening vent 6 3")
+    == "there's a limit on flooding-angle, but no opening to flood by"
 }
 
 test "a damaged plan never causes a panic" (position: u16, damage: Text) {
