@@ -422,3 +422,25 @@ test "a comparison names each split load, which can then be checked by itself" w
     expect run_on(made, "check plan --strips 4").exit_code == 3
   }
 }
+
+test "a comparison gives the widest gap between the flooding angles" with scenarios {
+  text = "{half_depth}opening vent 5.8 -4\nlimit area 30 40 >= 0.03"
+  outcome = run_on(text, "compare plan --loads 12 --step 40 --strips 50")
+  expect outcome.exit_code == 3
+  expect outcome.stdout.ends_with("""
+    THE CURVES PART by more than 2.00 mm at 74, 76 to 77, 79 degrees.
+    The flooding angles differ by up to 0.023 degrees, in load 7.
+
+    Both methods pass     7
+    Both methods fail     5
+    The methods disagree  0
+
+    """)
+}
+
+test "that gap is given only if there are openings, and doesn't change the code" with scenarios {
+  without = run_on(coaster, "compare plan --loads 5")
+  with_them = run_on(coaster_openings, "compare plan --loads 5")
+  expect without.exit_code == 0 and not without.stdout.contains("flooding")
+  expect with_them.exit_code == 0 and with_them.stdout.contains("angles differ by up to 0.00")
+}

@@ -3,7 +3,7 @@ import unicode
 import ./curve { Curve, Degrees, last_angle }
 import ./gaps
 import ./invented
-import ./layout { labelled, millimetres }
+import ./layout { fixed, labelled, millimetres }
 import ./limits { Verdict }
 import ./older { StripCount }
 import ./plan { Plan }
@@ -13,12 +13,16 @@ import ./study { Study }
 // The gaps at one angle of heel, over all the loads.
 data AngleGaps { total: F64 = 0.0, widest: F64 = 0.0, widest_load: Int = 1, parted: Size = 0 }
 
+// The gap between one load's two flooding angles.
+data FloodingGap { degrees: F64, load: Int }
+
 // A load that one method passes and the other fails, with the limits that they differ on.
 data Dispute { load: Int, verdict: Verdict, limits: List<Text> }
 
 pub type Sweep {
   angles: List<AngleGaps> = List.filled(last_angle + 1, AngleGaps {}),
   compared: Int = 0,  // the loads that float by both methods, and so have two curves
+  widest_flooding_gap: FloodingGap? = none,  // among those loads, if the plan has openings
   passed: Int = 0,
   failed: Int = 0,
   disputes: List<Dispute> = [],
@@ -139,6 +143,11 @@ fn Sweep.add_gaps(edit self, load: Int, found: Study) {
       here.widest_load = load
     }
   }
+
+  if found.openings.is_empty() { return }
+  degrees = (stripped.flooding_angle() - clipped.flooding_angle()).abs()
+  if @widest_flooding_gap is some(widest) and degrees <= widest.degrees { return }
+  @widest_flooding_gap = FloodingGap { degrees, load }
 }
 
 pub fn Sweep.methods_agree(self) -> Bool {
@@ -181,7 +190,12 @@ fn Sweep.gap_table(self, step: Step) -> Text {
   lined_up = unicode.format_table(rows, List.filled(5, unicode.Align.right))
   afloat = @compared.with_noun("load", "loads")
   agreement = report.agreement(@angles.map(here => here.widest))
-  "The gap between the righting levers, over {afloat} afloat:\n{lined_up}{agreement}\n"
+  flooding = @widest_flooding_gap.map(gap => gap.line()) else ""
+  "The gap between the righting levers, over {afloat} afloat:\n{lined_up}{agreement}\n{flooding}"
+}
+
+fn FloodingGap.line(self) -> Text {
+  "The flooding angles differ by up to {fixed(@degrees, 3)} degrees, in load {@load}.\n"
 }
 
 fn Sweep.verdicts(self) -> Text {

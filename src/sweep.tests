@@ -1,5 +1,7 @@
 import ./limits { Limit }
-import ./loading { Cargo }
+import ./loading { Cargo, Height }
+import ./openings { Opening }
+import ./ships { Metres }
 
 // Four strips lose a sixteenth of BM, so they fail some loads that clipping passes.
 fn barge() -> Plan {
@@ -46,4 +48,34 @@ test "a load that sinks is counted, though it has no curves to compare" {
   swept.add_gaps(1, found)
   expect swept.failed == 1 and swept.compared == 0 and swept.methods_agree()
   expect swept.write("", 5).contains("No load floats by both methods")
+}
+
+fn barge_with_vent(height: Height, offset: Metres) -> Plan {
+  Plan { ..barge(), openings: [Opening { name: "vent", height, offset }] }
+}
+
+test "the widest gap between flooding angles is that of the loads by themselves, with dry as 80" {
+  // One strip keeps this vent dry in every load, and clipping does in the lighter ones.
+  given = barge_with_vent(8, 0)
+  gaps_by_load = List.filled_by(20, index => {
+    found = study.run(invented.load(given, 1, index + 1), 1)
+    clipped = found.by_clipping.curve else panic("she sank")
+    expect found.by_strips.curve?.flooding is none
+    80.0 - (clipped.opening_angles[0] else 80.0)
+  })
+
+  widest = gaps_by_load.find_max_by(gap => gap) else panic("there are loads")
+  expect gaps_by_load.has(0.0) and gaps_by_load[widest] > 1.0
+  expect run(given, 20, 1, 1).widest_flooding_gap
+    == FloodingGap { degrees: gaps_by_load[widest], load: widest + 1 }
+}
+
+test "of loads whose flooding angles are equally far apart, the first that floats is named" {
+  var swept = Sweep {}
+  for index, tonnes in [2000, 100, 200] {
+    cargo = Cargo { name: "ore", tonnes: loading.Tonnes(tonnes), height: 1 }
+    swept.add_gaps(index + 1, study.run(Plan { ..barge_with_vent(25, 0), cargo: [cargo] }))
+  }
+
+  expect swept.write("", 5).contains("flooding angles differ by up to 0.000 degrees, in load 2.\n")
 }

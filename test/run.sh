@@ -40,6 +40,11 @@ done
 expect_exit 0 check parcels.plan --strips 10000 --step 1
 expect_text out 2011.308
 
+# A thousand openings, each a millimetre lower than the last.
+{ cat "$plans/coaster.plan"; seq -f 'opening vent %.3f 4.5' 7.299 -0.001 6.2995; } > vents.plan
+expect_exit 1 check vents.plan
+expect_text out 'Floods at degrees     29.42   29.42'
+
 for ship in barge coaster; do
   expect_exit 0 compare "$plans/$ship.plan"
   expect_text out 'over 200 loads afloat'
