@@ -5,12 +5,13 @@ import ./openings { Opening }
 // The strips are of no use as the heel nears 90 degrees, so the curve stops short of that.
 pub const last_angle = 80
 pub type Degrees = Int where 0 <= it <= last_angle
+pub type Angle = F64 where 0.0 <= it <= F64(last_angle)
 
 // The ship with all that she carries. `gravity` has been raised to allow for free surfaces.
 pub data Weight { volume: F64, gravity: Point }
 
 pub data Sample {
-  angle: F64,       // in degrees
+  angle: Angle,     // in degrees
   lever: F64,       // GZ, in metres
   separation: F64,  // how far the centre of gravity is above that of buoyancy, measured plumb
   buoyancy: Point,  // in the ship's own axes
@@ -36,7 +37,7 @@ pub data Landmarks {
 
 // Where the first opening reaches the water.
 pub data Flooding {
-  angle: F64,
+  angle: Angle,
   separation: F64,
   landmarks: Landmarks?,  // of the curve as far as here, or none if she has no lever by then
 }
@@ -65,6 +66,9 @@ pub fn Curve.area_until(self, from: Degrees, flooding: Flooding) -> F64 {
   flooding.separation - @whole_degrees[from].separation
 }
 
+// The same curve, as it would be with no openings.
+pub spec fn Curve.watertight(self) -> Curve { Curve { ..self, opening_angles: [], flooding: none } }
+
 // Says that the GM, and the lever at every whole degree, were taken about this centre of gravity.
 // The areas come from the same samples.
 pub spec fn Curve.is_for(self, weight: Weight) -> Bool {
@@ -91,6 +95,23 @@ pub fn trace<E>(
   // The searches between whole degrees use the same centre of gravity too.
   claim before sample(gravity, _, _) { identical(gravity.z, weight.gravity.z) }
 
+  // She floods by the first opening to touch, and is dry only if they all are.
+  claim if succeeds { result.opening_angles.size == openings.size }
+  claim if succeeds {
+    every wet in result.opening_angles {
+      if wet is some(angle) {
+        result.flooding is some(flooding) and not (angle < flooding.angle)
+      }
+    }
+  }
+
+  claim if succeeds and result.flooding is some(flooding) {
+    any cut_off(_, angle, _, _) returned found {
+      identical(found, flooding)
+        and any wet in result.opening_angles { identical(wet, some(angle)) }
+    }
+  }
+
   gravity = Point { y: weight.gravity.y.abs(), z: weight.gravity.z }
   var whole_degrees = List<Sample>()
   for angle in 0..=last_angle {
@@ -103,15 +124,13 @@ pub fn trace<E>(
   first_wet = opening_angles.filter_map(angle => angle).min()
 
   upright = float_at(0.0)
-  points = search(whole_degrees, angle => sample(gravity, angle, float_at(angle)))
+  points = search(whole_degrees, gravity, float_at)
   Curve {
     draft: upright.waterline,
     gm: metacentre(upright, weight.volume) - gravity.z,
     landmarks: landmarks_in(points),
     opening_angles,
-    flooding: first_wet.map(
-      wet => cut_off(points, wet, angle => sample(gravity, angle, float_at(angle)))
-    ),
+    flooding: first_wet.map(angle => cut_off(points, angle, gravity, float_at)),
     whole_degrees,
   }
 }
@@ -153,21 +172,56 @@ spec fn ends_by_loss(points: [Sample]) -> Bool {
   }
 }
 
+spec fn ends_by(points: [Sample], last: F64) -> Bool {
+  every point in points { point.angle <= last }
+}
+
 // Searches again with the curve ending at the flooding angle, since a lower hump may now be its
 // peak. It starts from the first search's points, so that a loss of the lever that was found stays
 // found.
-fn cut_off<E>(points: [Sample], angle: F64, at: fn(F64) -> Sample fails E) -> Flooding {
-  end = at(angle)
-  dry = search(points.filter(point => point.angle < angle) + [end], at)
+fn cut_off<E>(
+  points: [Sample],
+  angle: F64,
+  gravity: Point,
+  float_at: fn(F64) -> Floating fails E,
+) -> Flooding {
+  // **No lever beyond the flooding angle helps a load,** since there's none here to read.
+  claim if succeeds {
+    result.angle == angle
+      and (any landmarks_in(read) returned found {
+        identical(found, result.landmarks) and ends_by(read, angle)
+      })
+      and any sample(_, heel, _) returned found {
+        heel == angle and identical(found.separation, result.separation)
+      }
+  }
+
+  end = sample(gravity, angle, float_at(angle))
+  dry = search(points.filter(point => point.angle < angle) + [end], gravity, float_at)
   Flooding { angle, separation: end.separation, landmarks: landmarks_in(dry) }
 }
 
 // Adds points until the landmarks can be read from them.
-fn search<E>(start: [Sample], at: fn(F64) -> Sample fails E) -> List<Sample> {
+fn search<E>(
+  start: [Sample],
+  gravity: Point,
+  float_at: fn(F64) -> Floating fails E,
+) -> List<Sample> {
+  claim if succeeds { ends_by_loss(result) }
+  claim if succeeds {
+    every last: F64 {
+      if ends_by(start, last) { ends_by(result, last) }
+    }
+  }
+
   // A closer look can find an earlier loss, and then the peak before that has still to be found.
   var points = until_lost(start)
   loop {
-    closer = look_closer(points, at)
+    invariant every last: F64 {
+      if ends_by(start, last) { ends_by(points, last) }
+    }
+
+    closer = look_closer(points, gravity, float_at)
     if closer.size == points.size { return points }
     points = until_lost(closer)
   }
@@ -203,10 +257,24 @@ fn largest_lever(points: [Sample]) -> F64 {
 }
 
 // Adds a point halfway along each stretch where the curve could cross zero or reach its peak.
-fn look_closer<E>(points: [Sample], at: fn(F64) -> Sample fails E) -> List<Sample> {
+fn look_closer<E>(
+  points: [Sample],
+  gravity: Point,
+  float_at: fn(F64) -> Floating fails E,
+) -> List<Sample> {
+  claim if succeeds {
+    every last: F64 {
+      if ends_by(points, last) { ends_by(result, last) }
+    }
+  }
+
   highest = max(largest_lever(points), lever_noise)
   var closer = List<Sample>()
   for index, from in points {
+    invariant every last: F64 {
+      if ends_by(points, last) { ends_by(closer, last) }
+    }
+
     closer.push(from)
     to = points.get(index + 1) else break
     stray = min(most_stray(from.angle, to.angle), most_stray_by_travel(from, to))
@@ -216,7 +284,9 @@ fn look_closer<E>(points: [Sample], at: fn(F64) -> Sample fails E) -> List<Sampl
     could_cross_back = could_cross and from.rights_her() == to.rights_her()
     narrowest = 0.5.powi(if could_cross_back { most_halvings } else { halvings })
     if (could_cross or could_peak) and to.angle - from.angle > narrowest {
-      closer.push(at((from.angle + to.angle) / 2.0))
+      halfway = (from.angle + to.angle) / 2.0
+      prove halfway <= to.angle
+      closer.push(sample(gravity, halfway, float_at(halfway)))
     }
   }
 

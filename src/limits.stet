@@ -185,6 +185,49 @@ fn value_of(measure: Measure, afloat: Curve?) -> F64? {
   }
 }
 
+// **No lever beyond the flooding angle helps a load.** A measure comes to no more than the levers
+// before there give it by themselves.
+pub proof fn wet_levers_never_help(limit: Limit, righting: Curve) {
+  require judge([limit], righting) returns _
+
+  claim if righting.flooding is some(flooding)
+      and judge([limit], righting)[0].value is some(value) {
+    match limit.measure {
+      :gz(angle) => F64(angle) < flooding.angle
+      :area(from, to) => F64(from) < flooding.angle
+        and (F64(to) < flooding.angle or value <= righting.area_until(from, flooding))
+      :max_gz => flooding.landmarks is some(dry) and value <= dry.max_lever
+      :peak_angle => flooding.landmarks is some(dry) and value <= dry.peak_angle
+      else => true
+    }
+  }
+}
+
+// **A limit that's missed without the openings is never met with them.** A plan can't have a limit
+// on the flooding angle without them.
+pub proof fn openings_never_help(limit: Limit, righting: Curve) {
+  require limit.measure is not :flooding_angle
+  require judge([limit], righting) returns _, judge([limit], righting.watertight()) returns _
+
+  claim if judge([limit], righting)[0].is_met { judge([limit], righting.watertight())[0].is_met }
+
+  if measured(limit.measure, righting) is some(cut)
+      and measured(limit.measure, righting.watertight()) is some(whole) {
+    prove identical(cut, whole) or (not limit.measure.is_ceiling() and not (cut > whole))
+    if -1000.0 <= cut <= whole <= 1000.0 { rounding_keeps_order(cut, whole) }
+  }
+}
+
+proof fn rounding_keeps_order(less: F64, more: F64) {
+  require -1000.0 <= less <= more <= 1000.0
+
+  claim round_down(less) <= round_down(more)
+
+  prove less * 10_000.0 <= more * 10_000.0
+  prove less * 10_000.0 - 0.01 <= more * 10_000.0 - 0.01
+  prove (less * 10_000.0 - 0.01).floor() <= (more * 10_000.0 - 0.01).floor()
+}
+
 pub type Verdict = pass | miss | only_clipping_passes | only_strips_pass
 
 pub fn verdict(by_clipping: [Finding], by_strips: [Finding]) -> Verdict {
