@@ -74,14 +74,17 @@ pub spec fn Curve.watertight(self) -> Curve { Curve { ..self, opening_angles: []
 pub spec fn Curve.is_for(self, weight: Weight) -> Bool {
   (any metacentre(_, volume) returned height {
     identical(volume, weight.volume) and identical(@gm, height - weight.gravity.z)
-  })
-    and every angle in 0..last_angle + 1 {
-      any sample(gravity, heel, _) returned found {
-        identical(gravity.z, weight.gravity.z)
-          and heel == F64(angle)
-          and identical(@whole_degrees[angle], found)
-      }
+  }) and are_samples_of(@whole_degrees, weight)
+}
+
+spec fn are_samples_of(whole_degrees: [Sample], weight: Weight) -> Bool {
+  every angle in 0..whole_degrees.size {
+    any sample(gravity, heel, _) returned found {
+      identical(gravity.z, weight.gravity.z)
+        and heel == F64(angle)
+        and identical(whole_degrees[angle], found)
     }
+  }
 }
 
 // Heels her toward the side that she lists to, where the levers are shorter.
@@ -95,44 +98,58 @@ pub fn trace<E>(
   // The searches between whole degrees use the same centre of gravity too.
   claim before sample(gravity, _, _) { identical(gravity.z, weight.gravity.z) }
 
-  // She floods by the first opening to touch, and is dry only if they all are.
-  claim if succeeds { result.opening_angles.size == openings.size }
-  claim if succeeds {
-    every wet in result.opening_angles {
-      if wet is some(angle) {
-        result.flooding is some(flooding) and not (angle < flooding.angle)
-      }
-    }
-  }
-
-  claim if succeeds and result.flooding is some(flooding) {
-    any cut_off(_, angle, _, _) returned found {
-      identical(found, flooding)
-        and any wet in result.opening_angles { identical(wet, some(angle)) }
-    }
-  }
-
   gravity = Point { y: weight.gravity.y.abs(), z: weight.gravity.z }
   var whole_degrees = List<Sample>()
-  for angle in 0..=last_angle {
+  for angle in 0..last_angle + 1 {
+    invariant whole_degrees.size == angle and are_samples_of(whole_degrees, weight)
+
     whole_degrees.push(sample(gravity, F64(angle), float_at(F64(angle))))
   }
 
-  waterlines = whole_degrees.map(point => point.waterline)
-  opening_angles =
-    openings.map(opening => opening.wet_angle(waterlines, angle => float_at(angle).waterline))
-  first_wet = opening_angles.filter_map(angle => angle).min()
-
   upright = float_at(0.0)
+  gm = metacentre(upright, weight.volume) - gravity.z
   points = search(whole_degrees, gravity, float_at)
+  opening_angles = wet_angles(openings, whole_degrees, float_at)
   Curve {
     draft: upright.waterline,
-    gm: metacentre(upright, weight.volume) - gravity.z,
+    gm,
     landmarks: landmarks_in(points),
+    flooding: find_flooding(opening_angles, points, gravity, float_at),
     opening_angles,
-    flooding: first_wet.map(angle => cut_off(points, angle, gravity, float_at)),
     whole_degrees,
   }
+}
+
+fn wet_angles<E>(
+  openings: [Opening],
+  whole_degrees: [Sample],
+  float_at: fn(F64) -> Floating fails E,
+) -> List<F64?> {
+  claim if succeeds { result.size == openings.size }
+
+  waterlines = whole_degrees.map(point => point.waterline)
+  openings.map(opening => opening.wet_angle(waterlines, angle => float_at(angle).waterline))
+}
+
+fn find_flooding<E>(
+  opening_angles: [F64?],
+  points: [Sample],
+  gravity: Point,
+  float_at: fn(F64) -> Floating fails E,
+) -> Flooding? {
+  // She floods by the first opening to touch, and is dry only if they all are.
+  claim if succeeds {
+    every wet in opening_angles {
+      if wet is some(angle) { result is some(flooding) and not (angle < flooding.angle) }
+    }
+  }
+
+  claim if succeeds and result is some(flooding) {
+    any wet in opening_angles { wet is some(angle) and angle == flooding.angle }
+  }
+
+  first = try opening_angles.filter_map(angle => angle).min()
+  cut_off(points, first, gravity, float_at)
 }
 
 // The metacentre's height above the keel.
