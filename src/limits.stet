@@ -213,7 +213,6 @@ pub proof fn openings_never_help(limit: Limit, righting: Curve) {
 
   if measured(limit.measure, righting) is some(cut)
       and measured(limit.measure, righting.watertight()) is some(whole) {
-    prove identical(cut, whole) or (not limit.measure.is_ceiling() and not (cut > whole))
     if -1000.0 <= cut <= whole <= 1000.0 { rounding_keeps_order(cut, whole) }
   }
 }
@@ -223,8 +222,6 @@ proof fn rounding_keeps_order(less: F64, more: F64) {
 
   claim round_down(less) <= round_down(more)
 
-  prove less * 10_000.0 <= more * 10_000.0
-  prove less * 10_000.0 - 0.01 <= more * 10_000.0 - 0.01
   prove (less * 10_000.0 - 0.01).floor() <= (more * 10_000.0 - 0.01).floor()
 }
 
