@@ -41,7 +41,7 @@ None.
 - The strips' own search may miss a very brief crossing, of zero or of the water, since a pass needs clipping's answer too.
 - An opening is from 0 to 25 m up and within half the ship's breadth, ends included. Its name is one word, and may repeat. It's taken to be on both sides, whatever its sign.
 - An opening's angle is the least heel from upright at which it touches the balanced waterline, however briefly, and is 0 if it's already under. It's dry if it doesn't by 80°. The least of these is her flooding angle. Each method goes by its own waterlines, and a ship that capsizes still has her angles.
-- Those angles are found to a millionth of a degree, erring against the load, so an opening that touches at exactly 45° has flooded her by 45°.
+- Those angles are found to a millionth of a degree, erring against the load, so an opening that touches at exactly 45° has flooded her by 45°. Being within a hundred-billionth of a metre of the water counts as touching, so one that only just grazes it can be a few ten-thousandths of a degree early.
 - If every opening is dry, `flooding-angle` is taken as 80 and no other limit is affected. That limit is refused in a plan with no opening.
 - `gz` at or beyond the flooding angle is missed, with no figure, and so is an `area` that begins there or beyond. An `area` that runs past it is the lesser of the area up to it and the whole area named. `draft`, `list`, `gm` and `vanishing-angle` keep their figures.
 - She floods at rest if her flooding angle is no more than the angle that she rests at, each as it was found. Then no limit has a figure.

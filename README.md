@@ -10,12 +10,13 @@ Building needs cargo as well as Stet. Keep out/righting.foreign beside the progr
 
     out/righting check plans/coaster.plan          # draft, curve, limits and verdict
     out/righting check plans/coaster-slack.plan    # a load that its free surfaces fail
+    out/righting check plans/coaster-openings.plan # a load that a vent fails
     out/righting check plans/barge.plan --step 1   # the box barge, at every degree
     out/righting compare plans/coaster.plan        # both methods, on 200 invented loads
     out/righting compare plans/barge.plan --strips 50 --loads 500   # coarse strips part from clipping
     out/righting invent plans/barge.plan 81        # load 81 of that comparison, as a plan
 
-`compare` keeps the plan's ship and limits, and invents the cargo and soundings, at about 30 coaster loads a second. It shows the gap at each angle, and names every load on which the verdicts differ. The curves *part* where they're more than 2 mm apart ([why 2 mm](docs/tolerance.md)).
+`compare` keeps the plan's ship, openings and limits, and invents the cargo and soundings, at about 30 coaster loads a second. Each opening adds about a seventh to that time. It shows the gap at each angle and the widest between the flooding angles, and names every load on which the verdicts differ. The curves *part* where they're more than 2 mm apart ([why 2 mm](docs/tolerance.md)).
 
 | Exit code | Meaning |
 |-|-|
@@ -31,9 +32,12 @@ Building needs cargo as well as Stet. Keep out/righting.foreign beside the progr
     cargo sand 656 3.5         # a name, tonnes, and metres above the keel
     cargo crane 12 6 -1.5      # the same, 1.5 m to port of the centreline
     tank ballast 1.0           # a sounding in metres, for every tank
+    opening vent 6.3 -4.5      # a name, a height and an offset, for any number of them
     limit gm >= 0.15           # one limit or more
 
 A cargo's name is one word, and its height is from 0 to 25 m, both included. So write `hold-1`: `cargo hold 1 80 3` is refused, since it would mean 1 t at 80 m. **That slip isn't caught for 25 t or less.** `cargo hold 1 20 3` is read as 1 t, 20 m up and 3 m to starboard.
+
+An opening is from 0 to 25 m up and within half the ship's breadth, and is taken to be on both sides. Her *flooding angle* is the least heel at which any of them touches the water, however briefly. From there on, `gz` has no figure and is missed, and so is an `area` that begins there. An `area` that runs past it is the lesser of the area up to it and the whole. If she floods by the angle that she rests at, she meets no limit.
 
 | Limit | On |
 |-|-|
@@ -41,9 +45,10 @@ A cargo's name is one word, and its height is from 0 to 25 m, both included. So 
 | `list <= 2` | the angle that she rests at, whether list or loll, in degrees |
 | `gm >= 0.15` | the metacentric height after the free surface correction, in metres |
 | `gz 30 >= 0.2` | the righting lever at a whole number of degrees, in metres |
-| `max-gz >= 0.25` | the largest lever between the angle that she rests at and her vanishing angle |
+| `max-gz >= 0.25` | the largest lever between the angle that she rests at and her flooding or vanishing angle, whichever is first |
 | `peak-angle >= 25` | the angle of that lever |
 | `vanishing-angle >= 60` | the angle at which the lever is first lost, however briefly |
+| `flooding-angle >= 40` | her flooding angle, or 80 if every opening stays dry. The plan needs an opening |
 | `area 0 30 >= 0.055` | the area under the curve between two whole angles, in metre-radians |
 
 | Ship | Tanks, and the depths that their tables run to |
@@ -59,8 +64,11 @@ NOTES.md has the finer rules.
 - **`check` gives that verdict.** If it exits with 0, 1 or 3, that's the code for the verdict on the plan that it read, and the report's last line says the same, with which method passed if they disagree. Reading the plan's words and numbers is only tested.
 - **`compare` hides no disagreement.** If it exits with 0 or 3, it has worked out every load asked for, against the plan's limits, and its report names each one whose verdict is split. The code is 0 exactly when no verdict is split and no curves part. The rest of its report is only tested.
 - `max-gz` and `peak-angle` are read from no point of the search that comes after one where the lever is lost. That the search finds every loss is only tested.
+- **No lever beyond the flooding angle helps a load.** `gz` and `area` are met only if they begin before that angle, and an area that runs past it counts for no more than the area up to it. `max-gz` and `peak-angle` are no more than what's read from points of the search up to that angle. The flooding angle is the least of the openings' angles. Finding those angles is only tested.
+- **Openings never help.** A limit that's met on a curve with its openings is met on that curve with them left out. That they change nothing else about the curve is only tested.
+- **A ship that floods at rest meets no limit,** going by the flooding and resting angles that were found.
 - The rounded figure for a limit keeps to that limit exactly when the limit is met. Printing it in the table is only tested.
-- **A plan with a sounding below 0 or above its tank's depth is refused,** by all three commands, and so is one that leaves out a tank or has no limit. That each Rust table runs to that same depth, and that the exit code is 2 and not another error's, are only tested.
+- **A plan with a sounding below 0 or above its tank's depth is refused,** by all three commands, and so is one that leaves out a tank, has no limit, or has a limit on flooding and no opening. That each Rust table runs to that same depth, and that the exit code is 2 and not another error's, are only tested.
 - **Free surfaces count against the load.** Each tank's moment is its checked inertia times its density. Their sum over the ship's weight is added to the height of the centre of gravity, and never lowers it. A slack tank strictly raises it, for any load of up to 10,000 t whose centre is within 1,000 m of the keel. Both methods are given that raised centre, for GM and at every angle of heel. The formulas that turn it into levers and areas are only tested.
 - Rust is asked about a tank in only one place, and an answer gets past there only if it passes the checks below, with the 0.5% and 5 mm that they give. Working out the tank's shape and the two boxes is only tested.
 - Every report begins with the words "For study only."
@@ -75,10 +83,11 @@ NOTES.md has the finer rules.
 - That a ship sinks unless her draft clears the deck, however her cargo is split.
 - That floating point's error is far below the half a millionth that's allowed for it.
 - The searches for the list, peak and vanishing angles, which look closer wherever the curve could hide a zero or its peak. They rely on bounds on how far a curve can stray between two angles, and both hulls are tested against them. The strips can break one of those, the more so the fewer they are, and their search can then miss a brief crossing of zero. But a pass always needs clipping's answer too.
+- The search for each opening's angle, which looks closer wherever the opening could dip under and come out again. Both hulls are tested against the bound that it relies on, and the strips can miss a very brief touch here too. The barge matches the formulas worked by hand to a millionth of a degree, for generated drafts and openings. Where an opening only just grazes the water, its angle can be a few ten-thousandths of a degree early.
 - Every millimetre of every tank table, against the tank's shape, and that an answer just outside the bounds is caught at each of them.
 - That a valid plan is accepted and gets its report.
 - Inventing loads, and the tables in the reports.
 
 The free surface correction is the usual upright one, and **liquid can shift further than it allows for.** With the barge's tank half full and no cargo, the lever at 24° is 11 mm too long.
 
-The two methods share the hull, the sum of the weights and the reading of the curve, so their agreeing says nothing about those. The barge worked by hand covers them, apart from the coaster's own hull.
+The two methods share the hull, the sum of the weights, the reading of the curve and the search for the openings' angles, so their agreeing says nothing about those. The barge worked by hand covers them, apart from the coaster's own hull.

@@ -26,3 +26,5 @@ Halving the width cuts the gap about fourfold, as w² says it should. So the str
 
 ## What it doesn't cover
 The tolerance is for levers, and not for GM. The strips count each strip as wholly in the waterplane or wholly out of it, so where the coaster's sides flare, their GM is out in proportion to w and not w². That's 4 mm in plans/coaster.plan, and about 22 mm when she's nearly empty. The report shows both GMs, and a limit that falls between them is marked as a disagreement.
+
+Nor is it for flooding angles. `compare` gives the widest gap between those, which is 0.002° for plans/coaster-openings.plan, and a limit that falls between them is marked as a disagreement.
