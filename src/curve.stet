@@ -98,6 +98,14 @@ pub fn trace<E>(
   // The searches between whole degrees use the same centre of gravity too.
   claim before sample(gravity, _, _) { identical(gravity.z, weight.gravity.z) }
 
+  // Every opening has its angle, and she floods by those.
+  claim if succeeds {
+    result.opening_angles.size == openings.size
+      and any find_flooding(angles, _, _, _) returned found {
+        identical(angles, result.opening_angles) and identical(found, result.flooding)
+      }
+  }
+
   gravity = Point { y: weight.gravity.y.abs(), z: weight.gravity.z }
   var whole_degrees = List<Sample>()
   for angle in 0..last_angle + 1 {
@@ -145,7 +153,8 @@ fn find_flooding<E>(
   }
 
   claim if succeeds and result is some(flooding) {
-    any wet in opening_angles { wet is some(angle) and angle == flooding.angle }
+    (any wet in opening_angles { wet is some(angle) and angle == flooding.angle })
+      and any cut_off returned found { identical(found, flooding) }
   }
 
   first = try opening_angles.filter_map(angle => angle).min()
@@ -189,6 +198,7 @@ spec fn ends_by_loss(points: [Sample]) -> Bool {
   }
 }
 
+// Says that no point is beyond the angle `last`.
 spec fn ends_by(points: [Sample], last: F64) -> Bool {
   every point in points { point.angle <= last }
 }
