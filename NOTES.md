@@ -16,6 +16,8 @@ None.
 10. No lever beyond the flooding angle ever helps a load to meet `gz`, `area`, `max-gz` or `peak-angle`.
 11. A limit that a method finds missed without the openings is never met by it with them.
 12. A ship that floods at rest meets no limit.
+13. A plan with percentages gets the same report as that plan with the soundings that the report shows.
+14. 0% is an empty tank, 100% is a full one, and a larger percentage never gives a smaller sounding.
 
 ## Other rules that a user would notice
 - Only the plan's own limits count. A heavy list doesn't fail a plan that has no limit on list.
@@ -27,9 +29,12 @@ None.
 - The hull has no superstructure, and is watertight but for the plan's openings. The curve is that of the watertight hull, even beyond the flooding angle. The sea is 1.025 t/m³, ballast is sea water, fuel is 0.85 t/m³ and fresh water 1.0.
 - She sinks unless her upright draft is a millionth of a metre below the deck.
 - The free surface correction raises the centre of gravity by the upright free surface moments, at every heel, even where the liquid would shift further. A tank is slack unless its sounding is exactly 0 or the top of its table.
-- The tanks have no frames or pipes to allow for. Only the answers for the soundings in use are checked, so a wrong row goes unnoticed until one of them is affected. An empty tank's centre is the middle of its floor.
+- The tanks have no frames or pipes to allow for. For a tank that's given in metres, only the answer for that sounding is checked, so a wrong row goes unnoticed until it's affected. An empty tank's centre is the middle of its floor.
 - `compare` and `invent` refuse any plan that `check` would, even though they replace its cargo and soundings.
-- Every tank needs one sounding, since a forgotten tank could hide a free surface. A plan with no limit is refused, so that it can't pass by default.
+- Every tank needs one sounding or percentage, since a forgotten tank could hide a free surface. A plan with no limit is refused, so that it can't pass by default.
+- A percentage is a share of the volume that the tank's table gives when full, from 0 to 100 with at most three decimal places. Its number is read like any other in a plan, so zeros at the end don't count as places.
+- It stands for the whole millimetre at which the table's volume, taken to the millilitre, is nearest to that share, or the deeper of two that are equally near. The load that's judged is the one at that sounding. So a percentage within half a millimetre of the top is a full tank, with no free surface, and one that's nearer to the floor than that is an empty one.
+- For a percentage, all three commands check every millimetre of that tank's table as they read its line. A table whose volume doesn't rise at each one is an impossible answer.
 - Lines end with LF or CR LF. A comment that goes on past any other line break is refused, since it could hide a statement.
 - Weights and lengths may have three decimal places, and limits four. More are refused, and never rounded.
 - Cargo can't weigh less than nothing, and is within 100 m of the centreline.
