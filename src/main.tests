@@ -444,3 +444,93 @@ test "that gap is given only if there are openings, and doesn't change the code"
   expect without.exit_code == 0 and not without.stdout.contains("flooding")
   expect with_them.exit_code == 0 and with_them.stdout.contains("angles differ by up to 0.00")
 }
+
+fn sand_barge(ballast: Str) -> Text {
+  "ship barge\ncargo sand 656 3.5\ntank ballast {ballast}\nlimit gm >= 0.15\n"
+}
+
+// The amounts are in the order of her tanks.
+fn grain_coaster(amounts: [Text]) -> Text {
+  var text = "ship coaster\ncargo grain 1160 3\ncargo timber 300 6.8\n"
+  for at, tank in Ship.coaster.tanks() { text.add("tank {tank.name} {amounts[at]}\n") }
+  "{text}limit draft <= 4.3\nlimit gm >= 0.7\nlimit gz 30 >= 0.2\n"
+}
+
+fn soundings_shown(outcome: CommandResult) -> List<Text> {
+  var shown = List<Text>()
+  for line in outcome.stdout.lines() {
+    if line.words().list() is [_, "at", metres, "m", ..] { shown.push(metres) }
+  }
+
+  shown
+}
+
+test "a tank's row gives the sounding for its percentage, and the deeper of two" with scenarios {
+  (percentage, row) = each(("50%", "1.000 m 61.500"), ("50.025%", "1.001 m 61.561"))
+  outcome = run_on(sand_barge(percentage), "check plan --step 40")
+  expect outcome.exit_code == 0 and has_line(outcome, "ballast at {row} 0.500 0.000 128.125")
+}
+
+test "the coaster departs with 98% fuel, and her other tanks empty or full" with scenarios {
+  outcome = run_on(grain_coaster(["0%", "0%", "0", "98%", "98%", "100%"]), "check plan --step 40")
+  expect soundings_shown(outcome) == ["0.000", "0.000", "0.000", "2.947", "2.947", "2.000"]
+  expect outcome.exit_code == 0 and has_line(outcome, "total 2063.481 3.837 0.000 7.439")
+}
+
+test "a plan may mix metres and percentages" with scenarios {
+  text = grain_coaster(["50%", "33.333%", "0.359", "10%", "10.0%", "10%"])
+  outcome = run_on(text, "check plan --step 40")
+  expect soundings_shown(outcome) == ["2.300", "0.359", "0.359", "0.345", "0.345", "0.200"]
+  expect outcome.exit_code == 0 and has_line(outcome, "total 2079.748 3.711 0.000 416.147")
+}
+
+test "percentages get the same report as the soundings that it shows" with scenarios {
+  // Each tank takes each amount in turn.
+  amounts: List<Text> = ["0%", "0.001%", "12.345%", "0.5", "50.025%", "98%", "99.999%", "100%"]
+  first = each(0..amounts.size)
+  outcome = run_on(grain_coaster(amounts[first..] + amounts[..first]))
+  expect run_on(grain_coaster(soundings_shown(outcome))) == outcome
+}
+
+test "a percentage changes none of the invented loads, which are in metres" with scenarios {
+  expect run_on(sand_barge("75%"), "invent plan 3") == CommandResult {
+    stdout: """
+      # {layout.notice}
+      ship barge
+      cargo hold 357.000 2.520 0.000
+      cargo deck 106.000 8.867 0.000
+      tank ballast 0.000
+      limit gm >= 0.1500
+
+      """,
+  }
+
+  compared = run_on(sand_barge("75%"), "compare plan --loads 5")
+  expect compared.exit_code == 0 and compared == run_on(sand_barge("0"), "compare plan --loads 5")
+}
+
+test "a bad percentage is refused by its line number, by every command" with scenarios {
+  (amount, message) = each(
+    (
+      "101%",
+      "line 3: expected a percentage, which runs from 0 to 100 with at most 3 decimal places, not `101%`",
+    ),
+    ("50 %", "line 3: expected the `%` straight after the number"),
+    ("50%\ntank ballast 1", "line 4: ballast already has a sounding"),
+  )
+
+  command = each("check plan", "compare plan --loads 1", "invent plan 1")
+  expect run_on(sand_barge(amount), command) == refused(message)
+}
+
+test "a wrong answer from Rust never chooses a sounding, under any command" with scenarios {
+  Older.tank_contents.answer_next(Contents {
+    volume: 0.01,
+    centre: Point { y: 0.0, z: 0.0 },
+    surface_inertia: 0.0,
+  })
+
+  message = "righting: the older module's table for ballast gives an impossible volume\n"
+  expect run_on(sand_barge("50%"), each("check plan", "compare plan", "invent plan 1"))
+    == CommandResult { exit_code: 4, stderr: message }
+}

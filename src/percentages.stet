@@ -2,7 +2,7 @@
 import ./ships { Metres, Ship, Tank }
 import ./tanks { Reading, Sounding, WrongAnswer }
 
-type Thousandths = Decimal(3)
+pub type Thousandths = Decimal(3)
 pub type Percentage = Thousandths where 0 <= it <= 100
 
 pub fn sounding_for(ship: Ship, tank: Tank, percentage: Percentage) -> Sounding {

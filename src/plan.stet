@@ -3,7 +3,8 @@ import ./curve { Degrees, last_angle }
 import ./limits { Figure, Limit, Measure }
 import ./loading { Cargo, CargoTonnes, Height, Offset, Tonnes }
 import ./openings { Opening }
-import ./ships { Metres, Ship }
+import ./percentages { Percentage, Thousandths }
+import ./ships { Metres, Ship, Tank }
 import ./tanks { Sounding }
 
 pub data Plan {
@@ -116,7 +117,8 @@ fn Plan.add(edit self, words: [Str]) {
     ["cargo", name, tonnes, height, offset] =>
       @cargo.push(parse_cargo(name, tonnes, height, offset))
     ["cargo", ..] => fail expected("`cargo NAME TONNES HEIGHT`, and perhaps an OFFSET")
-    ["tank", name, metres] => @add_sounding(name, metres)
+    ["tank", name, amount] => @add_sounding(name, amount)
+    ["tank", _, _, "%"] => fail expected("the `%` straight after the number")
     ["tank", ..] => fail expected("`tank NAME SOUNDING`")
     ["opening", name, height, offset] => @openings.push(parse_opening(@ship, name, height, offset))
     ["opening", ..] => fail expected("`opening NAME HEIGHT OFFSET`, where the name is one word")
@@ -140,7 +142,7 @@ fn parse_cargo(name: Str, tonnes: Str, height: Str, offset: Str) -> Cargo {
   }
 }
 
-fn Plan.add_sounding(edit self, name: Str, metres: Str) {
+fn Plan.add_sounding(edit self, name: Str, amount: Str) {
   aboard = @ship.tanks()
   tank = aboard.first_where(known => known.name == name) else {
     names = aboard.map(known => known.name).join(", ")
@@ -148,7 +150,24 @@ fn Plan.add_sounding(edit self, name: Str, metres: Str) {
   }
 
   if @has_sounding(name) { fail Mistake { message: "{name} already has a sounding" } }
-  @soundings.push(Sounding(tank, number<Metres>(metres)))
+  @soundings.push(parse_sounding(@ship, tank, amount))
+}
+
+// A plan keeps only the sounding that a percentage stands for, so nothing later can tell the two
+// apart.
+fn parse_sounding(ship: Ship, tank: Tank, amount: Str) -> Sounding {
+  digits = amount.strip_suffix("%") else return Sounding(tank, number<Metres>(amount))
+  percentages.sounding_for(ship, tank, parse_percentage(digits))
+}
+
+fn parse_percentage(digits: Str) -> Percentage {
+  if Thousandths.read(digits) is some(given) and Percentage.of(given) is some(percentage) {
+    return percentage
+  }
+
+  fail expected(
+    "a percentage, which runs from 0 to 100 with at most 3 decimal places, not `{digits}%`"
+  )
 }
 
 fn parse_opening(ship: Ship, name: Str, height: Str, offset: Str) -> Opening {

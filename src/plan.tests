@@ -5,6 +5,7 @@ fn refusal(text: Str) -> Text {
     return match e {
       Mistake(mistake) => mistake.message
       tanks.OutsideTable(outside) => "{outside.sounding} is outside {outside.tank}"
+      tanks.WrongAnswer(_) => panic("the real tables pass their checks")
     }
   }
 
@@ -41,6 +42,9 @@ test "a bad line is refused with its number" {
     ("cargo sand 5 1 -101", "expected an offset from -100 to 100 m"),
     ("tank ballast", "expected `tank NAME SOUNDING`"),
     ("tank ballast 1", "ballast already has a sounding"),
+    ("tank ballast 50%", "ballast already has a sounding"),
+    ("tank ballast 50 %", "expected the `%` straight after the number"),
+    ("cargo sand 50% 1", "expected a number with at most 3 decimal places, not `50%`"),
     ("tank fuel 1", "expected one of the barge's tanks: ballast"),
     ("opening vent 6", "expected `opening NAME HEIGHT OFFSET`, where the name is one word"),
     ("opening vent 1 6 3", "expected `opening NAME HEIGHT OFFSET`, where the name is one word"),
@@ -127,6 +131,35 @@ test "each tank's sounding is accepted from 0 to its depth, and refused a millim
       expect refusal("{start} {metres}") == "{metres} is outside {tank.name}"
     }
   }
+}
+
+fn with_ballast(amount: Str) -> Text { smallest.replace("ballast 0", "ballast {amount}") }
+
+fn bad_percentage(word: Str) -> Text {
+  "line 2: expected a percentage, which runs from 0 to 100 with at most 3 decimal places, not `{word}`"
+}
+
+test "a percentage is read exactly if it's from 0 to 100, and is refused otherwise" (
+  beyond: i16,
+  is_from_top: Bool,
+) {
+  units = Int(beyond) + if is_from_top { 100_000 } else { 0 }
+  word = "{Thousandths.units(units)}%"
+  if 0 <= units <= 100_000 {
+    expect parse_percentage(word.trim_suffix("%")).units == units
+  } else {
+    expect refusal(with_ballast(word)) == bad_percentage(word)
+  }
+}
+
+test "a plan with a percentage is the plan with its sounding" {
+  (percentage, metres) = each(("0%", "0"), ("0.025%", "0.001"), ("50.024%", "1"), ("100%", "2"))
+  expect parse(with_ballast(percentage)) == parse(with_ballast(metres))
+}
+
+test "a percentage isn't rounded or guessed at" {
+  word = each("100.001%", "-0.001%", "100.0004%", "33.3333%", "1e30%", "%", "50%%", "half%")
+  expect refusal(with_ballast(word)) == bad_percentage(word)
 }
 
 test "a plan that leaves something out is refused" {
