@@ -6,6 +6,7 @@ import ./ships { Ship }
 
 const barge: Str = embed "../plans/barge.plan"
 const coaster: Str = embed "../plans/coaster.plan"
+const coaster_arrival: Str = embed "../plans/coaster-arrival.plan"
 const coaster_slack: Str = embed "../plans/coaster-slack.plan"
 const coaster_openings: Str = embed "../plans/coaster-openings.plan"
 const barge_report: Str = embed "../test/barge.out"
@@ -482,6 +483,12 @@ test "a plan may mix metres and percentages" with scenarios {
   outcome = run_on(text, "check plan --step 40")
   expect soundings_shown(outcome) == ["2.300", "0.359", "0.359", "0.345", "0.345", "0.200"]
   expect outcome.exit_code == 0 and has_line(outcome, "total 2079.748 3.711 0.000 416.147")
+}
+
+test "the coaster's sample plan for her arrival passes" with scenarios {
+  outcome = run_on(coaster_arrival)
+  expect soundings_shown(outcome) == ["0.000", "0.350", "0.350", "0.345", "0.345", "0.200"]
+  expect outcome.exit_code == 0
 }
 
 test "percentages get the same report as the soundings that it shows" with scenarios {

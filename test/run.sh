@@ -35,6 +35,11 @@ for command in 'check overfull.plan' 'compare overfull.plan' 'invent overfull.pl
   expect_text err 'outside the table for fresh-water'
 done
 
+# Every tank as a percentage, which reads the whole of every table.
+sed -E 's/^(tank [^ ]+) .*/\1 98%/' "$plans/coaster-arrival.plan" > percentages.plan
+expect_exit 0 check percentages.plan
+expect_text out 'fuel-port at 2.947 m'
+
 # The most strips, and a cargo of 100,000 parcels.
 { cat "$plans/coaster.plan"; seq -f 'cargo parcel%g 0.001 3' 100000; } > parcels.plan
 expect_exit 0 check parcels.plan --strips 10000 --step 1
