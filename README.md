@@ -72,6 +72,7 @@ NOTES.md has the finer rules.
 - **A ship that floods at rest meets no limit,** going by the flooding and resting angles that were found.
 - The rounded figure for a limit keeps to that limit exactly when the limit is met. Printing it in the table is only tested.
 - **A plan with a sounding below 0 or above its tank's depth is refused,** by all three commands, and so is one that leaves out a tank, has no limit, or has a limit on flooding and no opening. That each Rust table runs to that same depth, and that the exit code is 2 and not another error's, are only tested.
+- **A percentage gets the nearest sounding,** or the deeper of two, among the checked volumes at every millimetre of that tank's table, each taken to the millilitre. 0% is an empty tank and 100% is a full one, and from the same volumes a larger percentage never gives a smaller sounding. Reading the percentage from its line, and that millilitres hold the tables' volumes exactly, are only tested.
 - **Free surfaces count against the load.** Each tank's moment is its checked inertia times its density. Their sum over the ship's weight is added to the height of the centre of gravity, and never lowers it. A slack tank strictly raises it, for any load of up to 10,000 t whose centre is within 1,000 m of the keel. Both methods are given that raised centre, for GM and at every angle of heel. The formulas that turn it into levers and areas are only tested.
 - Rust is asked about a tank in only one place, and an answer gets past there only if it passes the checks below, with the 0.5% and 5 mm that they give. Working out the tank's shape and the two boxes is only tested.
 - Every report begins with the words "For study only."
@@ -79,6 +80,7 @@ NOTES.md has the finer rules.
 **Checked on every call to Rust**
 - A tank's volume, centre and free surface lie between those of two boxes, as broad as the tank's bottom and its top, and a slack tank always has a free surface.
 - They're also close to what the tank's own shape gives at that sounding. The volume is within 0.5% of the full tank's, the centre within 5 mm in height and across, and a slack tank's free surface inertia within 0.5% of that of the tank's top. The figures used are still Rust's.
+- For a tank that's given as a percentage, every millimetre of its table is checked in those ways, and has to hold more than the one below.
 - The strips' waterline, centre of buoyancy and upright waterplane are possible for a hull of that size.
 
 **Only tested**
@@ -89,6 +91,7 @@ NOTES.md has the finer rules.
 - The search for each opening's angle, which looks closer wherever the opening could dip under and come out again. Both hulls are tested against the bound that it relies on, and the strips can miss a very brief touch here too. The barge matches the formulas worked by hand to a millionth of a degree, for generated drafts and openings. Where an opening only just grazes the water, its angle can be a few ten-thousandths of a degree early.
 - Every millimetre of every tank table, against the tank's shape, and that an answer just outside the bounds is caught at each of them.
 - That a valid plan is accepted and gets its report.
+- That a plan with percentages gets the same report as that plan with the soundings shown. Once a line is read, only its sounding is kept.
 - Inventing loads, and the tables in the reports.
 
 The free surface correction is the usual upright one, and **liquid can shift further than it allows for.** With the barge's tank half full and no cargo, the lever at 24° is 11 mm too long.

@@ -6,12 +6,64 @@ pub type Thousandths = Decimal(3)
 pub type Percentage = Thousandths where 0 <= it <= 100
 
 pub fn sounding_for(ship: Ship, tank: Tank, percentage: Percentage) -> Sounding {
+  // It's chosen from this very tank's table.
+  claim if succeeds {
+    any read_volumes(aboard, asked) returned volumes {
+      aboard == ship
+        and identical(asked, tank)
+        and identical(result.tank, tank)
+        and is_rising(volumes)
+        and is_nearest(volumes, percentage, result.metres.units)
+    }
+  }
+
+  // **0% is an empty tank, and 100% is a full one.**
+  claim if succeeds and percentage == 0 { result.metres == 0 }
+  claim if succeeds and percentage == 100 { result.metres == tank.depth }
+
   Sounding(tank, Metres.units(nearest(read_volumes(ship, tank), percentage)))
+}
+
+// **A larger percentage never gives a smaller sounding.**
+pub proof fn more_is_never_shallower(volumes: [Size], less: Percentage, more: Percentage) {
+  require not volumes.is_empty(), is_rising(volumes), less <= more
+
+  claim nearest(volumes, less) <= nearest(volumes, more)
+}
+
+spec fn is_rising(volumes: [Size]) -> Bool {
+  every upper in 0..volumes.size {
+    every lower in 0..upper { volumes[lower] < volumes[upper] }
+  }
+}
+
+// Says that no volume is nearer to the share than the chosen one, and no deeper one is as near.
+spec fn is_nearest(volumes: [Size], percentage: Percentage, chosen: Int) -> Bool {
+  if not (0 <= chosen < volumes.size) { return false }
+  share = percentage.units * volumes[volumes.size - 1]
+  least = (100_000 * volumes[chosen] - share).abs()
+  every at in 0..volumes.size {
+    distance = (100_000 * volumes[at] - share).abs()
+    if at > chosen { distance > least } else { distance >= least }
+  }
 }
 
 // Returns the table's volume at each millimetre, in whole millilitres. Those hold the tables'
 // figures exactly, where floating point's noise would settle a tie either way.
 fn read_volumes(ship: Ship, tank: Tank) -> List<Size> {
+  claim if succeeds { is_rising(result) }
+  claim if succeeds and tank.depth >= 0 { result.size == tank.depth.units + 1 }
+  claim if succeeds {
+    every at in 0..result.size {
+      any Reading.take_at(aboard, asked) returned reading {
+        aboard == ship
+          and identical(asked.tank, tank)
+          and asked.metres.units == at
+          and millilitres(reading) == result[at]
+      }
+    }
+  }
+
   var volumes = List<Size>()
   for millimetres in 0..tank.depth.units + 1 {
     volume = millilitres(Reading.take_at(ship, Sounding(tank, Metres.units(millimetres))))
@@ -32,6 +84,7 @@ fn millilitres(reading: Reading) -> Size {
 // Returns the position of the volume that's nearest to a percentage of the last one.
 fn nearest(volumes: [Size], percentage: Percentage) -> Size {
   require not volumes.is_empty()
+  claim is_nearest(volumes, percentage, result)
 
   var best = 0
   for at in 0..volumes.size {
