@@ -63,18 +63,21 @@ NOTES.md has the finer rules.
 
 ## How far to trust it
 **Proved,** for runs that finish without a panic
-- **No pass through rounding.** A method passes a load only if every limit's own measure, unrounded and taken from that method's own curve, is on the safe side by at least half a millionth. It always passes a load that's on the safe side by two millionths. Computing the curves, and reading a lever or an area off them, are only tested.
-- **`check` gives that verdict.** If it exits with 0, 1 or 3, that's the code for the verdict on the plan that it read, and the report's last line says the same, with which method passed if they disagree. Reading the plan's words and numbers is only tested.
-- **`compare` hides no disagreement.** If it exits with 0 or 3, it has worked out every load asked for, against the plan's limits, and its report names each one whose verdict is split. The code is 0 exactly when no verdict is split and no curves part. The rest of its report is only tested.
-- `max-gz` and `peak-angle` are read from no point of the search that comes after one where the lever is lost. That the search finds every loss is only tested.
-- **No lever beyond the flooding angle helps a load.** `gz` and `area` are met only if they begin before that angle, and an area that runs past it counts for no more than the area up to it. `max-gz` and `peak-angle` are no more than what's read from points of the search up to that angle. The flooding angle is the least of the openings' angles. Finding those angles is only tested.
-- **Openings never help.** A limit that's met on a curve with its openings is met on that curve with them left out. That they change nothing else about the curve is only tested.
-- **A ship that floods at rest meets no limit,** going by the flooding and resting angles that were found.
-- The rounded figure for a limit keeps to that limit exactly when the limit is met. Printing it in the table is only tested.
-- **A plan with a sounding below 0 or above its tank's depth is refused,** by all three commands, and so is one that leaves out a tank, has no limit, or has a limit on flooding and no opening. That each Rust table runs to that same depth, and that the exit code is 2 and not another error's, are only tested.
-- **A percentage gets the nearest sounding,** or the deeper of two, among the checked volumes at every millimetre of that tank's table, each taken to the millilitre. 0% is an empty tank and 100% is a full one, and from the same volumes a larger percentage never gives a smaller sounding. Reading the percentage from its line, and that millilitres hold the tables' volumes exactly, are only tested.
-- **Free surfaces count against the load.** Each tank's moment is its checked inertia times its density. Their sum over the ship's weight is added to the height of the centre of gravity, and never lowers it. A slack tank strictly raises it, for any load of up to 10,000 t whose centre is within 1,000 m of the keel. Both methods are given that raised centre, for GM and at every angle of heel. The formulas that turn it into levers and areas are only tested.
-- Rust is asked about a tank in only one place, and an answer gets past there only if it passes the checks below, with the 0.5% and 5 mm that they give. Working out the tank's shape and the two boxes is only tested.
+
+These rules hold for the plan as it was read, and for the curves as they were computed. Three jobs that they rely on are only tested: turning the plan's lines into its weights, soundings, openings and limits; computing a curve, with its levers, areas and angles; and printing the reports' tables.
+
+- **No pass through rounding.** A method passes a load only if, on its own curve, every limit's unrounded figure is on the safe side by at least half a millionth. It always passes a load whose figures are all on the safe side by two millionths.
+- A limit's rounded figure never looks good when the limit is missed, or bad when it's met.
+- **`check` gives that verdict.** If it exits with 0, 1 or 3, that's the code for the verdict. The report's last line says the same, and names the method that passed if they disagree.
+- **`compare` hides no disagreement.** If it exits with 0 or 3, it has judged every load asked for by the plan's limits, and its report names each one on which the verdicts differ. The code is 0 if no verdicts differ and no curves part, and otherwise 3.
+- **The search for `max-gz` and `peak-angle` stops in time.** It keeps no point beyond the flooding angle, or beyond the first loss of the lever that it finds. That it finds every loss, and that the two figures are then read from those points, are only tested.
+- **No lever beyond the flooding angle helps `gz` or `area`.** They're met only if they begin before that angle, and an area that runs past it counts for no more than the area up to it. The flooding angle is the least of the openings' angles.
+- **Openings never help.** Any limit but `flooding-angle` that's met on a curve with its openings is also met on that curve without them. That they change nothing else about the curve is only tested.
+- **A ship that's found to sink, capsize or flood at rest meets no limit.**
+- **A plan with a sounding below 0 or above its tank's depth is refused,** by all three commands. So is one that leaves out a tank, has no limit, or has a limit on flooding and no opening. That each Rust table runs to that same depth, and that the exit code is 2, are only tested.
+- **The sounding found for a percentage is the one with the nearest volume** in that tank's table, or the deeper of two. 0% is an empty tank and 100% is a full one, and from the same table a larger percentage never gives a smaller sounding. The volumes are compared in millilitres. Converting them to those, and that the plan then uses the sounding found, are only tested.
+- **Free surfaces raise the centre of gravity,** and never lower it. The rise is the sum of each tank's checked inertia times its density, divided by the ship's weight. A slack tank always gives some rise, for any load of up to 10,000 t whose centre is within 1,000 m of the keel. Both methods are given that raised centre, for GM and at every angle of heel.
+- **No answer from Rust about a tank is used unchecked,** or if it's further from the tank's shape than the 0.5% and 5 mm given below. Working out that shape, and the check against the two boxes, are only tested.
 - Every report begins with the words "For study only."
 
 **Checked on every call to Rust**
