@@ -338,6 +338,22 @@ test "a name of one word keeps its weight, and cargo may be 25 m up" with scenar
   expect has_line(outcome, "draft <= 0.9000 0.9696 MISSED 0.9696 MISSED")
 }
 
+fn with_containers(line: Str) -> Text { coaster_slack.replace("cargo containers  330  7.0", line) }
+
+test "a pasted space in a name is refused by its code, under any command" with scenarios {
+  (space, code) = each(
+    ("\u{a0}", "U+00A0"),
+    ("\u{202f}", "U+202F"),
+    ("\u{2009}", "U+2009"),
+    ("\u{3000}", "U+3000"),
+  )
+
+  line = each("cargo containers{space}330 7.0 0", "opening vent{space}aft 6.3 4.5")
+  command = each("check plan", "compare plan --loads 1", "invent plan 1")
+  expect run_on(with_containers(line), command)
+    == refused("line 6: a name can't hold white space or a control character, and this has {code}")
+}
+
 test "a plan that can't be read is refused" with scenarios {
   expect run_on(barge, "check other") == refused("other: no such file or folder")
   expect run_on("ship barge\nsand 5")
