@@ -1,3 +1,5 @@
+import unicode
+
 const smallest = "ship barge\ntank ballast 0\nlimit gm >= 0.15\n"
 
 fn refusal(text: Str) -> Text {
@@ -93,6 +95,68 @@ test "a number after a cargo's name never takes the place of more than 25 t" (
   metres: u8,
 ) {
   expect refusal("{smallest}cargo hold {hold} {Tonnes.units(kilograms)} {metres}") == bad_height
+}
+
+// Lists the characters that Unicode's own tables give a property.
+fn characters_with(property: Str) -> List<Char> {
+  ranges = unicode.property_ranges(property) else panic("no such property")
+  var found = List<Char>()
+  for ends in ranges.chunks(2) {
+    for code in ends[0]..=ends[1] { found.push(Char.of(u32(code)) else panic("no character")) }
+  }
+
+  found
+}
+
+const white_space = characters_with("White_Space")
+const unseen = white_space + characters_with("Control")
+
+fn is_refused_or_holds(line: Str, meant: Cargo) -> Bool {
+  text = "{smallest}{line}"
+  refusal(text).starts_with("line ") or parse(text).cargo == [meant]
+}
+
+test "whichever white space parts a cargo's words, it's read as I wrote it or refused" (
+  tonnes: CargoTonnes,
+  height: Height,
+  offset: Offset?,
+) {
+  meant = Cargo { name: "ore", tonnes, height, offset: offset else 0 }
+  var words: List<Text> = ["cargo", "ore", "{tonnes}", "{height}"]
+  if offset is some(across) { words.push("{across}") }
+  expect parse("{smallest}{words.join(" ")}").cargo == [meant]
+
+  for gap in 1..words.size {
+    (before, after) = (words[..gap].join(" "), words[gap..].join(" "))
+    for space in white_space {
+      for between in ["{space}", " {space}", "{space} "] {
+        expect is_refused_or_holds("{before}{between}{after}", meant)
+      }
+    }
+  }
+}
+
+fn unseen_in_name(code: Str) -> Text {
+  "line 4: a name can't hold white space or a control character, and this has U+{code}"
+}
+
+test "a name with anything that I can't see is refused by the first one's code" {
+  (statement, name) = (each("cargo", "opening"), each("?ore", "blé?\u{2003}aft", "ore?"))
+
+  // A space that was meant to part the words leaves the line a word short.
+  numbers = each("6 3", "3")
+  for character in unseen {
+    if character is ' ' | '\t' | '\n' | '\u{c}' | '\r' { continue }  // These do part the words.
+    line = "{statement} {name.replace("?", "{character}")} {numbers}"
+    expect refusal("{smallest}{line}") == unseen_in_name(Int(character).hex(4).upper_ascii())
+  }
+}
+
+test "a name may hold any other character, and a comment may hold those too" (character: Char) {
+  if unseen.has(character) or character == '#' { return }
+  name = "blé{character}"
+  read_back = parse("{smallest}cargo {name} 5 3 # 5\u{a0}t\u{7}\nopening {name} 6 3")
+  expect read_back.cargo[0].name == name and read_back.openings[0].name == name
 }
 
 test "openings keep their order and their signs, and a name may repeat" {
