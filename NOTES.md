@@ -36,6 +36,7 @@ None.
 - It stands for the whole millimetre at which the table's volume, taken to the millilitre, is nearest to that share, or the deeper of two that are equally near. The load that's judged is the one at that sounding. So a percentage within half a millimetre of the top is a full tank, with no free surface, and one that's nearer to the floor than that is an empty one.
 - For a percentage, all three commands check every millimetre of that tank's table as they read its line. A table whose volume doesn't rise at each one is an impossible answer.
 - Lines end with LF or CR LF. A comment that goes on past any other line break is refused, since it could hide a statement.
+- Spaces, tabs, form feeds and carriage returns part a line's words. The control characters that a name can't hold are Unicode's category Cc, so a format character such as the zero-width space, U+200B, is allowed in one.
 - Weights and lengths may have three decimal places, and limits four. More are refused, and never rounded.
 - Cargo can't weigh less than nothing, and is within 100 m of the centreline.
 - In the table of limits, a figure is moved a millionth against the load and then rounded against it, so a draft of exactly 2.5 m shows as 2.5001. The rest of a report rounds to the nearest.

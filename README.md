@@ -38,6 +38,8 @@ Building needs cargo as well as Stet. Keep out/righting.foreign beside the progr
 
 A cargo's name is one word, and its height is from 0 to 25 m, both included. So write `hold-1`: `cargo hold 1 80 3` is refused, since it would mean 1 t at 80 m. **That slip isn't caught for 25 t or less.** `cargo hold 1 20 3` is read as 1 t, 20 m up and 3 m to starboard.
 
+A cargo's or an opening's name can't hold anything that Unicode counts as white space or a control character, such as a pasted no-break space. The message gives the first one's code, as in `U+00A0`. Names such as `blé` are good.
+
 A tank's line may give a percentage in place of the metres, as in `tank fuel-port 98%`, and a plan may mix the two. It's a share of the full tank's volume, from 0 to 100, with at most three decimal places and the `%` straight after the number. It stands for the sounding in whole millimetres at which the table's volume is nearest to that share, or the deeper of two that are equally near. The report gives that sounding, as in `fuel-port at 2.947 m`, and judges the load at it. **So 99.99% is a full tank, with no free surface.**
 
 An opening is from 0 to 25 m up and within half the ship's breadth, and is taken to be on both sides. Her *flooding angle* is the least heel at which any of them touches the water, however briefly. From there on, `gz` has no figure and is missed, and so is an `area` that begins there. An `area` that runs past it is the lesser of the area up to it and the whole. If she floods by the angle that she rests at, she meets no limit.

@@ -1,4 +1,5 @@
 // Reads and writes a loading plan, which has one statement on each line. README.md describes them.
+import unicode
 import ./curve { Degrees, last_angle }
 import ./limits { Figure, Limit, Measure }
 import ./loading { Cargo, CargoTonnes, Height, Offset, Tonnes }
@@ -112,6 +113,9 @@ fn Plan.has_sounding(self, tank: Str) -> Bool {
 }
 
 fn Plan.add(edit self, words: [Str]) {
+  // This comes before the words are counted, since a pasted space can leave a line a word short.
+  if words is ["cargo" | "opening", name, ..] { check_characters(name) }
+
   match words {
     ["cargo", name, tonnes, height] => @cargo.push(parse_cargo(name, tonnes, height, "0"))
     ["cargo", name, tonnes, height, offset] =>
@@ -124,6 +128,18 @@ fn Plan.add(edit self, words: [Str]) {
     ["opening", ..] => fail expected("`opening NAME HEIGHT OFFSET`, where the name is one word")
     ["limit", ..] => @limits.push(parse_limit(words[1..]))
     else => fail expected("`cargo`, `tank`, `opening` or `limit`")
+  }
+}
+
+// A space that doesn't part the words would take the number after it into the name.
+fn check_characters(name: Str) {
+  for character in name.chars {
+    if character.is_space() or unicode.category(character) == :control {
+      code = Int(character).hex(4).upper_ascii()
+      fail Mistake {
+        message: "a name can't hold white space or a control character, and this has U+{code}",
+      }
+    }
   }
 }
 
