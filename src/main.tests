@@ -501,6 +501,28 @@ test "a plan may mix metres and percentages" with scenarios {
   expect outcome.exit_code == 0 and has_line(outcome, "total 2079.748 3.711 0.000 416.147")
 }
 
+// The amounts are in the order of her tanks.
+fn laden_coaster(amounts: [Text], least_gm: Str) -> Text {
+  var text = "ship coaster\ncargo grain 1160 3\n"
+  for at, tank in Ship.coaster.tanks() { text.add("tank {tank.name} {amounts[at]}\n") }
+  "{text}limit gm >= {least_gm}\n"
+}
+
+test "ballast tanks at 99.95% are slack, and fail her as they do at 99.94%" with scenarios {
+  amount = each("99.94%", "99.95%")
+  outcome = run_on(laden_coaster(["0", amount, amount, "0", "0", "0"], "1.5"))
+  expect outcome.exit_code == 1 and has_line(outcome, "gm >= 1.5000 1.3759 MISSED 1.3802 MISSED")
+  expect has_line(outcome, "ballast-port at 0.999 m 115.186 0.518 -2.259 266.770")
+  expect has_line(outcome, "total 1910.371 3.000 0.000 533.541")
+}
+
+test "only 0% is an empty tank, and only 100% is a full one" with scenarios {
+  outcome = run_on(laden_coaster(["0%", "0.04%", "0.001%", "99.999%", "100%", "99.975%"], "1.3"))
+  expect soundings_shown(outcome) == ["0.000", "0.001", "0.001", "2.999", "3.000", "1.999"]
+  expect outcome.exit_code == 1 and has_line(outcome, "gm >= 1.3000 1.1914 MISSED 1.1939 MISSED")
+  expect has_line(outcome, "total 1764.630 3.333 0.000 331.313")
+}
+
 test "the coaster's sample plan for her arrival passes" with scenarios {
   outcome = run_on(coaster_arrival)
   expect soundings_shown(outcome) == ["0.000", "0.350", "0.350", "0.345", "0.345", "0.200"]
