@@ -21,6 +21,9 @@ pub fn sounding_for(ship: Ship, tank: Tank, percentage: Percentage) -> Sounding 
   claim if succeeds and percentage == 0 { result.metres == 0 }
   claim if succeeds and percentage == 100 { result.metres == tank.depth }
 
+  // **Any other percentage is a slack tank,** so its free surface counts.
+  claim if succeeds and 0 < percentage < 100 { result.is_slack() }
+
   Sounding(tank, Metres.units(nearest(read_volumes(ship, tank), percentage)))
 }
 

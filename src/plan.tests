@@ -221,6 +221,16 @@ test "a plan with a percentage is the plan with its sounding" {
   expect parse(with_ballast(percentage)) == parse(with_ballast(metres))
 }
 
+test "every tank has a free surface, however little it's short of full or above empty" {
+  ship = each(Ship.all)
+  tank = each(ship.tanks())
+  others = ship.tanks().filter(other => other != tank).map(other => "tank {other.name} 0\n")
+  for percentage in ["0.001%", "99.999%"] {
+    given = parse("ship {ship.name}\nlimit gm >= 0\n{others.join("")}tank {tank.name} {percentage}")
+    expect loading.weigh(ship, [], given.soundings).total().free_surface_correction() > 0.0
+  }
+}
+
 test "a percentage isn't rounded or guessed at" {
   word = each("100.001%", "-0.001%", "100.0004%", "33.3333%", "1e30%", "%", "50%%", "half%")
   expect refusal(with_ballast(word)) == bad_percentage(word)
