@@ -18,6 +18,7 @@ None.
 12. A ship that floods at rest meets no limit.
 13. A plan with percentages gets the same report as that plan with the soundings that the report shows.
 14. 0% is an empty tank, 100% is a full one, and a larger percentage never gives a smaller sounding.
+15. A tank that's given as more than 0% and less than 100% is slack, and its free surface counts.
 
 ## Other rules that a user would notice
 - Only the plan's own limits count. A heavy list doesn't fail a plan that has no limit on list.
@@ -33,7 +34,7 @@ None.
 - `compare` and `invent` refuse any plan that `check` would, even though they replace its cargo and soundings.
 - Every tank needs one sounding or percentage, since a forgotten tank could hide a free surface. A plan with no limit is refused, so that it can't pass by default.
 - A percentage is a share of the volume that the tank's table gives when full, from 0 to 100 with at most three decimal places. Its number is read like any other in a plan, so zeros at the end don't count as places.
-- It stands for the whole millimetre at which the table's volume, taken to the millilitre, is nearest to that share, or the deeper of two that are equally near. The load that's judged is the one at that sounding. So a percentage within half a millimetre of the top is a full tank, with no free surface, and one that's nearer to the floor than that is an empty one.
+- To find the sounding that's nearest to a percentage, the table's volumes are taken to the millilitre.
 - For a percentage, all three commands check every millimetre of that tank's table as they read its line. A table whose volume doesn't rise at each one is an impossible answer.
 - Lines end with LF or CR LF. A comment that goes on past any other line break is refused, since it could hide a statement.
 - Spaces, tabs, form feeds and carriage returns part a line's words. The control characters that a name can't hold are Unicode's category Cc, so a format character such as the zero-width space, U+200B, is allowed in one.

@@ -40,7 +40,7 @@ A cargo's name is one word, and its height is from 0 to 25 m, both included. So 
 
 A cargo's or an opening's name can't hold anything that Unicode counts as white space or a control character, such as a pasted no-break space. The message gives the first one's code, as in `U+00A0`. Names such as `blé` are good.
 
-A tank's line may give a percentage in place of the metres, as in `tank fuel-port 98%`, and a plan may mix the two. It's a share of the full tank's volume, from 0 to 100, with at most three decimal places and the `%` straight after the number. It stands for the sounding in whole millimetres at which the table's volume is nearest to that share, or the deeper of two that are equally near. The report gives that sounding, as in `fuel-port at 2.947 m`, and judges the load at it. **So 99.99% is a full tank, with no free surface.**
+A tank's line may give a percentage in place of the metres, as in `tank fuel-port 98%`, and a plan may mix the two. It's a share of the full tank's volume, from 0 to 100, with at most three decimal places and the `%` straight after the number. **Only 0% is empty and only 100% is full,** so any other percentage is a slack tank, and its free surface counts. It stands for the sounding in whole millimetres, from 1 mm up to 1 mm short of the table's top, at which the table's volume is nearest to that share, or the deeper of two that are equally near. The report gives that sounding, as in `fuel-port at 2.947 m`, and judges the load at it.
 
 An opening is from 0 to 25 m up and within half the ship's breadth, and is taken to be on both sides. Her *flooding angle* is the least heel at which any of them touches the water, however briefly. From there on, `gz` has no figure and is missed, and so is an `area` that begins there. An `area` that runs past it is the lesser of the area up to it and the whole. If she floods by the angle that she rests at, she meets no limit.
 
@@ -77,7 +77,7 @@ These rules hold for the plan as it was read, and for the curves as they were co
 - **Openings never help.** Any limit but `flooding-angle` that's met on a curve with its openings is also met on that curve without them. That they change nothing else about the curve is only tested.
 - **A ship that's found to sink, capsize or flood at rest meets no limit.**
 - **A plan with a sounding below 0 or above its tank's depth is refused,** by all three commands. So is one that leaves out a tank, has no limit, or has a limit on flooding and no opening. That each Rust table runs to that same depth, and that the exit code is 2, are only tested.
-- **The sounding found for a percentage is the one with the nearest volume** in that tank's table, or the deeper of two. 0% is an empty tank and 100% is a full one, and from the same table a larger percentage never gives a smaller sounding. The volumes are compared in millilitres. Converting them to those, and that the plan then uses the sounding found, are only tested.
+- **The sounding found for a percentage above 0 and below 100 is a slack one.** Of the slack soundings in that tank's table, it has the nearest volume, or is the deeper of two. 0% is an empty tank and 100% is a full one, and from the same table a larger percentage never gives a smaller sounding. The volumes are compared in millilitres. Converting them to those, and that the plan then uses the sounding found, are only tested.
 - **Free surfaces raise the centre of gravity,** and never lower it. The rise is the sum of each tank's checked inertia times its density, divided by the ship's weight. A slack tank always gives some rise, for any load of up to 10,000 t whose centre is within 1,000 m of the keel. Both methods are given that raised centre, for GM and at every angle of heel.
 - **No answer from Rust about a tank is used unchecked,** or if it's further from the tank's shape than the 0.5% and 5 mm given below. Working out that shape, and the check against the two boxes, are only tested.
 - Every report begins with the words "For study only."

@@ -29,7 +29,7 @@ pub fn sounding_for(ship: Ship, tank: Tank, percentage: Percentage) -> Sounding 
 
 // **A larger percentage never gives a smaller sounding.**
 pub proof fn more_is_never_shallower(volumes: [Size], less: Percentage, more: Percentage) {
-  require not volumes.is_empty(), is_rising(volumes), less <= more
+  require volumes.size >= 3, is_rising(volumes), less <= more
 
   claim nearest(volumes, less) <= nearest(volumes, more)
 }
@@ -40,12 +40,16 @@ spec fn is_rising(volumes: [Size]) -> Bool {
   }
 }
 
-// Says that no volume is nearer to the share than the chosen one, and no deeper one is as near.
+// Says that 0% and 100% get the table's ends. Any other share gets a position between them, where
+// no volume is nearer to it than the chosen one, and no deeper one is as near.
 spec fn is_nearest(volumes: [Size], percentage: Percentage, chosen: Int) -> Bool {
-  if not (0 <= chosen < volumes.size) { return false }
-  share = percentage.units * volumes[volumes.size - 1]
+  top = volumes.size - 1
+  if percentage == 0 { return chosen == 0 }
+  if percentage == 100 { return chosen == top }
+  if not (0 < chosen < top) { return false }
+  share = percentage.units * volumes[top]
   least = (100_000 * volumes[chosen] - share).abs()
-  every at in 0..volumes.size {
+  every at in 1..top {
     distance = (100_000 * volumes[at] - share).abs()
     if at > chosen { distance > least } else { distance >= least }
   }
@@ -84,13 +88,18 @@ fn millilitres(reading: Reading) -> Size {
   (reading.contents.volume * 1e6).round().to_int() else panic("a checked volume fits its tank")
 }
 
-// Returns the position of the volume that's nearest to a percentage of the last one.
+// Returns the position of the volume that's nearest to a percentage of the last one. The first and
+// last have no free surface, so they're kept for 0% and 100%.
 fn nearest(volumes: [Size], percentage: Percentage) -> Size {
-  require not volumes.is_empty()
+  require volumes.size >= 3
   claim is_nearest(volumes, percentage, result)
 
-  var best = 0
-  for at in 0..volumes.size {
+  top = volumes.size - 1
+  if percentage == 0 { return 0 }
+  if percentage == 100 { return top }
+
+  var best = 1
+  for at in 1..top {
     if gap(volumes, at, percentage) <= gap(volumes, best, percentage) { best = at }
   }
 

@@ -17,13 +17,13 @@ test "a percentage is a share of the table's volume, and not of the depth" {
   expect millimetres_for(:coaster, "fuel-port", 10) == 345
 }
 
-test "0% is an empty tank and 100% is a full one, and so is a thousandth from either" {
+test "0% is an empty tank and 100% is a full one, but a thousandth from either is slack" {
   ship = each(Ship.all)
   for tank in ship.tanks() {
     volumes = read_volumes(ship, tank)
-    expect nearest(volumes, 0) == 0 and nearest(volumes, 0.001) == 0
+    expect nearest(volumes, 0) == 0 and nearest(volumes, 0.001) == 1
     expect nearest(volumes, 100) == tank.depth.units
-    expect nearest(volumes, 99.999) == tank.depth.units
+    expect nearest(volumes, 99.999) == tank.depth.units - 1
   }
 }
 
@@ -32,7 +32,9 @@ test "a box is filled to that share of its depth, with half a millimetre rounded
 ) {
   // Each of the barge's 2,000 millimetres is 60 litres, or 0.05%.
   volumes: List<Size> = List.filled_by(2001, millimetres => millimetres * 60_000)
-  expect nearest(volumes, percentage) == (percentage.units + 25) / 50
+  rounded = (percentage.units + 25) / 50
+  expect nearest(volumes, percentage)
+    == if 0 < percentage < 100 { rounded.clamp(1, 1999) } else { rounded }
 }
 
 test "every volume in every table is a whole number of millilitres" {
@@ -45,14 +47,14 @@ test "every volume in every table is a whole number of millilitres" {
   }
 }
 
-test "in every table, each millimetre takes over exactly halfway from the one below" {
+test "in every table, each slack millimetre takes over exactly halfway from the one below" {
   ship = each(Ship.all)
   volumes = read_volumes(ship, each(ship.tanks()))
   full = volumes[volumes.size - 1]
   for at in 1..volumes.size {
     first = ((volumes[at - 1] + volumes[at]) * 50_000).ceil_div(full)
-    expect nearest(volumes, Thousandths.units(first)) == at
-    expect nearest(volumes, Thousandths.units(first - 1)) == at - 1
+    expect nearest(volumes, Thousandths.units(first)) == min(at, volumes.size - 2)
+    expect nearest(volumes, Thousandths.units(first - 1)) == max(at - 1, 1)
   }
 }
 
