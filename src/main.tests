@@ -338,6 +338,27 @@ test "a name of one word keeps its weight, and cargo may be 25 m up" with scenar
   expect has_line(outcome, "draft <= 0.9000 0.9696 MISSED 0.9696 MISSED")
 }
 
+test "a space between a weight's thousands is refused, under any command" with scenarios {
+  tonnes = each("1 000", "1 025", "1 000.5")
+  command = each("check plan", "compare plan --loads 1", "invent plan 1")
+  expect run_on("ship barge\ncargo grain {tonnes} 3\ntank ballast 0\nlimit draft <= 3", command)
+    == refused("line 2: a height can't begin with three digits; write thousands with no space")
+}
+
+test "a thousand tonnes with no space are all aboard" with scenarios {
+  outcome = run_on("ship barge\ncargo grain 1000 3\ntank ballast 0\nlimit draft <= 3")
+  expect outcome.exit_code == 1 and has_line(outcome, "draft <= 3.0000 3.1891 MISSED 3.1891 MISSED")
+}
+
+test "accents, digits in a name, a leading zero and a comment's pasted space are all good"
+    with scenarios {
+  cargo = "cargo blé 500 03.5\ncargo 20ft-boxes\t156 3.5 # 156\u{a0}t"
+  outcome = run_on("ship barge\n{cargo}\ntank ballast 5e1%\nlimit gm >= 0.15")
+  expect has_line(outcome, "blé 500.000 3.500 0.000 0.000")
+  expect has_line(outcome, "20ft-boxes 156.000 3.500 0.000 0.000")
+  expect outcome.exit_code == 0 and has_line(outcome, "total 1025.000 3.020 0.000 128.125")
+}
+
 fn with_containers(line: Str) -> Text { coaster_slack.replace("cargo containers  330  7.0", line) }
 
 test "a pasted space in a name is refused by its code, under any command" with scenarios {
