@@ -136,6 +136,27 @@ test "whichever white space parts a cargo's words, it's read as I wrote it or re
   }
 }
 
+type Thousands = Int where 1 <= it <= 9_999  // so some weights have three groups of digits
+
+test "a weight in groups of three digits is read in full or refused, whatever parts them" (
+  thousands: Thousands,
+  kilograms: u16,
+  height: Height,
+  offset: Offset?,
+) {
+  // The last group is under 66 t, so that it could often pass for a height.
+  tonnes = Tonnes.units(thousands * 1_000_000 + kilograms)
+  meant = Cargo { name: "ore", tonnes, height, offset: offset else 0 }
+  place = if offset is some(across) { "{height} {across}" } else { "{height}" }
+  for written in [tonnes.text(), tonnes.text().without_trailing_zeros()] {
+    expect parse("{smallest}cargo ore {written} {place}").cargo == [meant]
+    for space in white_space {
+      grouped = written.with_commas().replace(",", "{space}")
+      expect is_refused_or_holds("cargo ore {grouped} {place}", meant)
+    }
+  }
+}
+
 fn unseen_in_name(code: Str) -> Text {
   "line 4: a name can't hold white space or a control character, and this has U+{code}"
 }
