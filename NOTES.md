@@ -19,6 +19,7 @@ None.
 13. A plan with percentages gets the same report as that plan with the soundings that the report shows.
 14. 0% is an empty tank, 100% is a full one, and a larger percentage never gives a smaller sounding.
 15. A tank that's given as more than 0% and less than 100% is slack, and its free surface counts.
+16. No white space, after a cargo's name or between its weight's thousands, ever makes it lighter than I wrote.
 
 ## Other rules that a user would notice
 - Only the plan's own limits count. A heavy list doesn't fail a plan that has no limit on list.

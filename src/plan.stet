@@ -152,10 +152,27 @@ fn parse_cargo(name: Str, tonnes: Str, height: Str, offset: Str) -> Cargo {
   Cargo {
     name,
     tonnes: CargoTonnes.of(number<Tonnes>(tonnes)) else fail expected("a weight of 0 or more"),
-    height: Height.of(number<Metres>(height))
-      else fail expected("a height from 0 to 25 m; a cargo's name is one word"),
+    height: parse_cargo_height(height),
     offset: Offset.of(number<Metres>(offset)) else fail expected("an offset from -100 to 100 m"),
   }
+}
+
+// Three digits may be the rest of the weight, as in `cargo grain 1 000 3`.
+fn parse_cargo_height(word: Str) -> Height {
+  could_be_thousands = word.size >= 3 and word.bytes[..3].all(byte => byte.is_digit())
+  advice = if could_be_thousands { "; write thousands with no space" } else { "" }
+  height = {
+    Height.of(number<Metres>(word))
+      else fail expected("a height from 0 to 25 m; a cargo's name is one word")
+  } catch e {
+    fail Mistake { message: "{e.message}{advice}" }
+  }
+
+  if could_be_thousands {
+    fail Mistake { message: "a height can't begin with three digits{advice}" }
+  }
+
+  height
 }
 
 fn Plan.add_sounding(edit self, name: Str, amount: Str) {

@@ -40,7 +40,17 @@ test "a bad line is refused with its number" {
     ("cargo sand 5", "expected `cargo NAME TONNES HEIGHT`, and perhaps an OFFSET"),
     ("cargo sand -5 1", "expected a weight of 0 or more"),
     ("cargo sand NaN 1", "expected a number with at most 3 decimal places, not `NaN`"),
-    ("cargo sand 5 3500", "expected a height from 0 to 25 m; a cargo's name is one word"),
+    ("cargo sand 5 35", "expected a height from 0 to 25 m; a cargo's name is one word"),
+    (
+      "cargo sand 5 3500",
+      "expected a height from 0 to 25 m; a cargo's name is one word; write thousands with no space",
+    ),
+    (
+      "cargo sand 1 000,5 3",
+      "expected a number with at most 3 decimal places, not `000,5`; write thousands with no space",
+    ),
+    ("cargo sand 1 000", "a height can't begin with three digits; write thousands with no space"),
+    ("cargo sand 1 0003", "a height can't begin with three digits; write thousands with no space"),
     ("cargo sand 5 1 -101", "expected an offset from -100 to 100 m"),
     ("tank ballast", "expected `tank NAME SOUNDING`"),
     ("tank ballast 1", "ballast already has a sounding"),
@@ -71,7 +81,10 @@ test "a bad line is refused with its number" {
   expect refusal("{smallest}{line}") == "line 4: {message}"
 }
 
-const bad_height = "line 4: expected a height from 0 to 25 m; a cargo's name is one word"
+fn bad_height(millimetres: Int) -> Text {
+  advice = if millimetres >= 100_000 { "; write thousands with no space" } else { "" }
+  "line 4: expected a height from 0 to 25 m; a cargo's name is one word{advice}"
+}
 
 test "a height is read exactly if it's from 0 to 25 m, and is refused otherwise" (
   beyond: Int,
@@ -83,7 +96,7 @@ test "a height is read exactly if it's from 0 to 25 m, and is refused otherwise"
   if 0 <= millimetres <= 25_000 {
     expect parse(text).cargo[0].height.units == millimetres
   } else {
-    expect refusal(text) == bad_height
+    expect refusal(text) == bad_height(millimetres)
   }
 }
 
@@ -94,7 +107,8 @@ test "a number after a cargo's name never takes the place of more than 25 t" (
   kilograms: OverTwentyFiveTonnes,
   metres: u8,
 ) {
-  expect refusal("{smallest}cargo hold {hold} {Tonnes.units(kilograms)} {metres}") == bad_height
+  expect refusal("{smallest}cargo hold {hold} {Tonnes.units(kilograms)} {metres}")
+    == bad_height(kilograms)
 }
 
 // Lists the characters that Unicode's own tables give a property.
@@ -134,6 +148,11 @@ test "whichever white space parts a cargo's words, it's read as I wrote it or re
       }
     }
   }
+}
+
+test "only a cargo's height is refused for beginning with three digits" {
+  padded = parse("{smallest}cargo ore 005 03.500 001\nopening vent 006 003")
+  expect padded == parse("{smallest}cargo ore 5 3.5 1\nopening vent 6 3")
 }
 
 type Thousands = Int where 1 <= it <= 9_999  // so some weights have three groups of digits
