@@ -375,6 +375,12 @@ test "a pasted space in a name is refused by its code, under any command" with s
     == refused("line 6: a name can't hold white space or a control character, and this has {code}")
 }
 
+test "a cargo with no name is refused, under any command" with scenarios {
+  command = each("check plan", "compare plan --loads 1", "invent plan 1")
+  expect run_on(with_containers("cargo 330 7.0 0"), command)
+    == refused("line 6: a name can't be a number; write the cargo's name before `330`")
+}
+
 test "a plan that can't be read is refused" with scenarios {
   expect run_on(barge, "check other") == refused("other: no such file or folder")
   expect run_on("ship barge\nsand 5")
