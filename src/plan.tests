@@ -176,6 +176,25 @@ test "a weight in groups of three digits is read in full or refused, whatever pa
   }
 }
 
+test "a cargo whose name is left out is refused, however its weight is written" (
+  tonnes: CargoTonnes,
+  height: Height,
+  offset: Height,  // one that could pass for a height
+) {
+  short = tonnes.text().without_trailing_zeros()
+  for weight in [tonnes.text(), short, "+{short}", "00{short}", "{tonnes.units}e-3"] {
+    expect parse("{smallest}cargo ore {weight} {height} {offset}").cargo[0].tonnes == tonnes
+    expect refusal("{smallest}cargo {weight} {height} {offset}").starts_with("line 4: ")
+  }
+}
+
+test "a cargo's name may have digits in it, and an opening's may be a number" {
+  name = each("hold-1", "20ft-boxes", "1-2", "e3", "NaN", "inf")
+  read_back = parse("{smallest}cargo {name} 330 7\nopening 330 7 0")
+  expect read_back.cargo == [Cargo { name, tonnes: 330, height: 7 }]
+  expect read_back.openings == [Opening { name: "330", height: 7, offset: 0 }]
+}
+
 fn unseen_in_name(code: Str) -> Text {
   "line 4: a name can't hold white space or a control character, and this has U+{code}"
 }
