@@ -40,6 +40,7 @@ None.
 - Lines end with LF or CR LF. A comment that goes on past any other line break is refused, since it could hide a statement.
 - Spaces, tabs, form feeds and carriage returns part a line's words. The control characters that a name can't hold are Unicode's category Cc, so a format character such as the zero-width space, U+200B, is allowed in one.
 - Weights and lengths may have three decimal places, and limits four. More are refused, and never rounded.
+- A cargo's name counts as a number if it has a weight's form, with any sign or exponent, as `-5` and `1e3` do. One with too many places for a weight, such as `1.2345`, or too large for one, is a name.
 - Cargo can't weigh less than nothing, and is within 100 m of the centreline.
 - In the table of limits, a figure is moved a millionth against the load and then rounded against it, so a draft of exactly 2.5 m shows as 2.5001. The rest of a report rounds to the nearest.
 - `max-gz` and `peak-angle` count only the levers from the angle that she rests at to her flooding angle or her vanishing angle, whichever comes first, however briefly the lever is lost there. A lever of a billionth of a metre or less counts as lost. Each method goes by its own curve. The printed curve, `gz` and `area` give what's at the angles named, even beyond the vanishing angle.

@@ -36,11 +36,13 @@ Building needs cargo as well as Stet. Keep out/righting.foreign beside the progr
     opening vent 6.3 -4.5      # a name, a height and an offset, for any number of them
     limit gm >= 0.15           # one limit or more
 
-A cargo's name is one word, and its height is from 0 to 25 m, both included. So write `hold-1`: `cargo hold 1 80 3` is refused, since it would mean 1 t at 80 m. **That slip isn't caught for 25 t or less.** `cargo hold 1 20 3` is read as 1 t, 20 m up and 3 m to starboard.
+These rules keep a slip in a cargo's line from losing its weight:
+- Its name is one word, and its height is from 0 to 25 m, both included. So write `hold-1`: `cargo hold 1 80 3` is refused, since it would mean 1 t at 80 m.
+- Its name can't read as a number, as a weight would, so `cargo 330 7.0 0` is refused. `20ft-boxes` is good, and an opening's name may be a number.
+- Neither its name nor an opening's can hold anything that Unicode counts as white space or a control character, such as a pasted no-break space. The message gives the first one's code, as in `U+00A0`. Names such as `blé` are good.
+- Its height can't begin with three digits, as `000`, `025` and `000.5` do, so `cargo grain 1 000 3` is refused. Write thousands with no space. `03.5` is good.
 
-Write a weight's thousands with no space. A cargo's height can't begin with three digits, as `000`, `025` and `000.5` do, so `cargo grain 1 000 3` is refused. `03.5` is good.
-
-A cargo's or an opening's name can't hold anything that Unicode counts as white space or a control character, such as a pasted no-break space. The message gives the first one's code, as in `U+00A0`. Names such as `blé` are good.
+**Any other slip that leaves a good line isn't caught.** `cargo hold 1 20 3` is read as 1 t, 20 m up and 3 m to starboard.
 
 A tank's line may give a percentage in place of the metres, as in `tank fuel-port 98%`, and a plan may mix the two. It's a share of the full tank's volume, from 0 to 100, with at most three decimal places and the `%` straight after the number. **Only 0% is empty and only 100% is full,** so any other percentage is a slack tank, and its free surface counts. It stands for the sounding in whole millimetres, from 1 mm up to 1 mm short of the table's top, at which the table's volume is nearest to that share, or the deeper of two that are equally near. The report gives that sounding, as in `fuel-port at 2.947 m`, and judges the load at it.
 

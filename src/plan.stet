@@ -149,6 +149,11 @@ fn number<D: Decimal>(word: Str) -> D {
 }
 
 fn parse_cargo(name: Str, tonnes: Str, height: Str, offset: Str) -> Cargo {
+  // If the name was left out, this is the weight, and the line has no other sign of it.
+  if Tonnes.read(name) is not none {
+    fail Mistake { message: "a name can't be a number; write the cargo's name before `{name}`" }
+  }
+
   Cargo {
     name,
     tonnes: CargoTonnes.of(number<Tonnes>(tonnes)) else fail expected("a weight of 0 or more"),

@@ -38,6 +38,7 @@ test "a bad line is refused with its number" {
   (line, message) = each(
     ("ship barge", "expected `cargo`, `tank`, `opening` or `limit`"),
     ("cargo sand 5", "expected `cargo NAME TONNES HEIGHT`, and perhaps an OFFSET"),
+    ("cargo -5 1 1", "a name can't be a number; write the cargo's name before `-5`"),
     ("cargo sand -5 1", "expected a weight of 0 or more"),
     ("cargo sand NaN 1", "expected a number with at most 3 decimal places, not `NaN`"),
     ("cargo sand 5 35", "expected a height from 0 to 25 m; a cargo's name is one word"),
