@@ -55,7 +55,7 @@ An opening is from 0 to 25 m up and within half the ship's breadth, and is taken
 | `gm >= 0.15` | the metacentric height after the free surface correction, in metres |
 | `gz 30 >= 0.2` | the righting lever at a whole number of degrees, in metres |
 | `max-gz >= 0.25` | the largest lever between the angle that she rests at and her flooding or vanishing angle, whichever is first |
-| `peak-angle >= 25` | the angle of that lever |
+| `peak-angle >= 25` | the angle of that lever. It's judged only on the side that she lists to, and the other side's may be less |
 | `vanishing-angle >= 60` | the angle at which the lever is first lost, however briefly |
 | `flooding-angle >= 40` | her flooding angle, or 80 if every opening stays dry. The plan needs an opening |
 | `area 0 30 >= 0.055` | the area under the curve between two whole angles, in metre-radians |
@@ -104,5 +104,7 @@ These rules hold for the plan as it was read, and for the curves as they were co
 - Inventing loads, and the tables in the reports.
 
 The free surface correction is the usual upright one, and **liquid can shift further than it allows for.** With the barge's tank half full and no cargo, the lever at 24° is 11 mm too long.
+
+She's held on an even keel as she heels, and **that can make a lever too long:** by 10 mm at 60 degrees, for the coaster with `cargo ore 300 3` and empty tanks.
 
 The two methods share the hull, the sum of the weights, the reading of the curve and the search for the openings' angles, so their agreeing says nothing about those. The barge worked by hand covers them, apart from the coaster's own hull.
