@@ -1,7 +1,7 @@
 # Notes
 
 ## Open questions about the spec
-None.
+- Should a percentage have to meet the limits at the soundings on both sides of it? The load that's judged is the one at the nearest slack millimetre, as rule 13 has it, and rule 1 is taken to be about that load. But the liquid in that last millimetre can still decide a verdict. The barge with `cargo sand 656 3.5` and `tank ballast 99.999%` is judged at 1.999 m and passes `draft <= 2.6499`, where the exact share would draw 0.1 mm more than that limit.
 
 ## Rules that must always hold
 1. A load that misses one of my limits never gets a pass through rounding.

@@ -44,7 +44,7 @@ These rules keep a slip in a cargo's line from losing its weight:
 
 **Any other slip that leaves a good line isn't caught.** `cargo hold 1 20 3` is read as 1 t, 20 m up and 3 m to starboard.
 
-A tank's line may give a percentage in place of the metres, as in `tank fuel-port 98%`, and a plan may mix the two. It's a share of the full tank's volume, from 0 to 100, with at most three decimal places and the `%` straight after the number. **Only 0% is empty and only 100% is full,** so any other percentage is a slack tank, and its free surface counts. It stands for the sounding in whole millimetres, from 1 mm up to 1 mm short of the table's top, at which the table's volume is nearest to that share, or the deeper of two that are equally near. The report gives that sounding, as in `fuel-port at 2.947 m`, and judges the load at it.
+A tank's line may give a percentage in place of the metres, as in `tank fuel-port 98%`, and a plan may mix the two. It's a share of the full tank's volume, from 0 to 100, with at most three decimal places and the `%` straight after the number. **Only 0% is empty and only 100% is full,** so any other percentage is a slack tank, and its free surface counts. It stands for the sounding in whole millimetres, from 1 mm up to 1 mm short of the table's top, at which the table's volume is nearest to that share, or the deeper of two that are equally near. The report gives that sounding, as in `fuel-port at 2.947 m`, and judges the load at it, so the tank may hold up to a millimetre more or less than the share.
 
 An opening is from 0 to 25 m up and within half the ship's breadth, and is taken to be on both sides. Her *flooding angle* is the least heel at which any of them touches the water, however briefly. From there on, `gz` has no figure and is missed, and so is an `area` that begins there. An `area` that runs past it is the lesser of the area up to it and the whole. If she floods by the angle that she rests at, she meets no limit.
 
@@ -99,6 +99,7 @@ These rules hold for the plan as it was read, and for the curves as they were co
 - The searches for the list, peak and vanishing angles, which look closer wherever the curve could hide a zero or its peak. They rely on bounds on how far a curve can stray between two angles, and both hulls are tested against them. The strips can break one of those, the more so the fewer they are, and their search can then miss a brief crossing of zero. But a pass always needs clipping's answer too.
 - The search for each opening's angle, which looks closer wherever the opening could dip under and come out again. Both hulls are tested against the bound that it relies on, and the strips can miss a very brief touch here too. The barge matches the formulas worked by hand to a millionth of a degree, for generated drafts and openings. Where an opening only just grazes the water, its angle can be a few ten-thousandths of a degree early.
 - Every millimetre of every tank table, against the tank's shape, and that an answer just outside the bounds is caught at each of them.
+- The rules for a cargo's line, and that no white space after its name or between its weight's thousands makes it lighter. Each of Unicode's white space characters is tried in each gap of generated lines.
 - That a valid plan is accepted and gets its report.
 - That a plan with percentages gets the same report as that plan with the soundings shown. Once a line is read, only its sounding is kept.
 - Inventing loads, and the tables in the reports.
