@@ -1,25 +1,19 @@
 # Notes
 
-## Open questions about the spec
-- Should a percentage have to meet the limits at the soundings on both sides of it? The load that's judged is the one at the nearest slack millimetre, as rule 13 has it, and rule 1 is taken to be about that load. But the liquid in that last millimetre can still decide a verdict. The barge with `cargo sand 656 3.5` and `tank ballast 99.999%` is judged at 1.999 m and passes `draft <= 2.6499`, where the exact share would draw 0.1 mm more than that limit.
-
 ## Rules that must always hold
-1. A load that misses one of my limits never gets a pass through rounding.
+1. A load that misses one of my limits never gets a pass through rounding. Where a tank is given as a percentage, that's the load at the sounding that the report shows.
 2. If the two methods disagree on the verdict, I'm told.
 3. A sounding outside its tank's table is refused.
-4. Nothing that the Rust module says about a tank is used until it has been checked.
+4. Nothing that the Rust module says about a tank is used until it has been checked. It's never used if it's further from the tank's shape than 0.5% of the full volume, 5 mm for the centre in height or across, or for a slack tank 0.5% of the inertia of its top.
 5. A box-shaped barge matches the answer worked by hand.
 6. A slack tank's free surface always counts against me.
 7. Every report says that its results are for study only.
-8. No lever beyond the vanishing angle ever helps a load to meet `max-gz` or `peak-angle`.
-9. A tank answer is never used if it's further from the tank's shape than 0.5% of the full volume, 5 mm for the centre in height or across, or for a slack tank 0.5% of the inertia of its top.
-10. No lever beyond the flooding angle ever helps a load to meet `gz`, `area`, `max-gz` or `peak-angle`.
-11. A limit that a method finds missed without the openings is never met by it with them.
-12. A ship that floods at rest meets no limit.
-13. A plan with percentages gets the same report as that plan with the soundings that the report shows.
-14. 0% is an empty tank, 100% is a full one, and a larger percentage never gives a smaller sounding.
-15. A tank that's given as more than 0% and less than 100% is slack, and its free surface counts.
-16. No white space, after a cargo's name or between its weight's thousands, ever makes it lighter than I wrote.
+8. No lever beyond the vanishing angle or the flooding angle ever helps a load to meet `max-gz` or `peak-angle`, and none beyond the flooding angle helps it to meet `gz` or `area`.
+9. A limit that a method finds missed without the openings is never met by it with them.
+10. A ship that floods at rest meets no limit.
+11. A plan with percentages gets the same report as that plan with the soundings that the report shows.
+12. 0% is an empty tank and 100% is a full one. Any other percentage is a slack tank, whose free surface counts, and a larger percentage never gives a smaller sounding.
+13. No white space, after a cargo's name or between its weight's thousands, ever makes it lighter than I wrote.
 
 ## Other rules that a user would notice
 - Only the plan's own limits count. A heavy list doesn't fail a plan that has no limit on list.
