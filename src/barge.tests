@@ -1,11 +1,10 @@
 // Checks the barge against the second half of docs/barge-by-hand.md. The formulas here share no
 // code with the program, and need no search for a waterline.
-import ./clipping
 import ./curve { Curve, Weight }
+import ./helpers { curve_in, float_ship }
 import ./hull { Point }
 import ./plan
-import ./ships { Ship }
-import ./study { Outcome }
+import ./study
 
 const light: Str = embed "../plans/barge-light.plan"
 const deep: Str = embed "../plans/barge-deep.plan"
@@ -49,8 +48,6 @@ fn ByHand.area_up_to(self, degrees: Int) -> F64 {
 
   (sum / 600.0).to_radians()
 }
-
-fn curve_in(outcome: Outcome) -> Curve { outcome.curve else panic("she sank") }
 
 fn expect_match(text: Str, hand: ByHand) {
   found = study.run(plan.parse(text))
@@ -169,7 +166,7 @@ fn expect_scanned_landmarks(hand: ByHand) {
   found = curve.trace(
     Weight { volume, gravity: Point { y: hand.offset, z: hand.kg } },
     [],
-    angle => clipping.float(Ship.barge.sections(), volume, angle) else panic("she sank"),
+    angle => float_ship(:barge, volume, angle),
   )
 
   // A plain scan, by thousandths of a degree.

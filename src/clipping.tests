@@ -1,8 +1,9 @@
+import ./helpers { Millionths, afloat, volume_at }
 import ./hull { Point }
 import ./ships { Ship }
 
 fn float_box(volume: F64, heel: F64) -> Floating {
-  float([Section.box(40.0, 10.0, 5.0)], volume, heel) else panic("the box sank")
+  afloat(float([Section.box(40.0, 10.0, 5.0)], volume, heel))
 }
 
 fn is_at(point: Point, y: F64, z: F64) -> Bool {
@@ -45,7 +46,7 @@ test "a box that's all but awash leaves a small triangle dry" {
 
 test "each section counts by its length" {
   sections = [Section.box(30.0, 10.0, 5.0), Section.box(10.0, 4.0, 5.0)]
-  floating = float(sections, 680.0, 0.0) else panic("it sank")
+  floating = afloat(float(sections, 680.0, 0.0))
   expect floating.waterline.is_near(2.0, 1e-10)
   expect floating.waterplane_inertia.is_near((30_000.0 + 640.0) / 12.0, 1e-9)
 }
@@ -53,8 +54,6 @@ test "each section counts by its length" {
 test "a hull that holds too little doesn't float" {
   expect float([Section.box(40.0, 10.0, 5.0)], each(2000.0, 1e18), each(0.0, 80.0)) is none
 }
-
-type Millionths = Int where 0 <= it < 1_000_000
 
 // No formula gives the coaster's answer, but the same answer reached by other roundings shows how
 // much noise there is in it.
@@ -64,12 +63,10 @@ test "heeling the other way, with the sections reversed, changes only the noise"
   angle_share: Millionths,
 ) {
   sections = ship.sections()
-  light = ship.light_tonnes / ships.sea_water
-  whole = sections.sum(section => polygon.area(section.outline).size * section.length)
-  volume = light + (whole - light) * F64(share) / 1e6
+  volume = volume_at(ship, F64(share) / 1e6)
   angle = 80.0 * F64(angle_share) / 1e6
-  one = float(sections, volume, angle) else panic("she sank")
-  other = float(sections.reversed(), volume, -angle) else panic("she sank")
+  one = afloat(float(sections, volume, angle))
+  other = afloat(float(sections.reversed(), volume, -angle))
   expect is_at(one.buoyancy, -other.buoyancy.y, other.buoyancy.z)
   expect one.waterline.is_near(other.waterline, 1e-9)
 }

@@ -1,13 +1,11 @@
-import ./clipping
-import ./polygon
+import ./helpers { Millionths, float_ship, volume_at, volume_awash }
 import ./ships { Ship }
 
 fn curve_of(ship: Ship, volume: F64, height: F64, offset: F64 = 0.0) -> Curve {
-  sections = ship.sections()
   trace(
     Weight { volume, gravity: Point { y: offset, z: height } },
     [],
-    angle => clipping.float(sections, volume, angle) else panic("she sank"),
+    angle => float_ship(ship, volume, angle),
   )
 }
 
@@ -171,10 +169,9 @@ test "the landmarks agree with a plain scan, by fiftieths of a degree" {
     (1900.0, 2.8, 0.05),
   )
 
-  sections = ship.sections()
   levers = List.filled_by(4001, step => {
     heel = (F64(step) / 50.0).to_radians()
-    b = (clipping.float(sections, volume, F64(step) / 50.0) else panic("she sank")).buoyancy
+    b = float_ship(ship, volume, F64(step) / 50.0).buoyancy
     (b.y - offset) * heel.cos() + (b.z - height) * heel.sin()
   })
 
@@ -194,8 +191,7 @@ test "the landmarks agree with a plain scan, by fiftieths of a degree" {
 fn expect_within_stray(ship: Ship, volume: F64, gravity: Point, from: F64, width: F64) {
   samples = List.filled_by(9, eighth => {
     angle = from + width * F64(eighth) / 8.0
-    floating = clipping.float(ship.sections(), volume, angle) else panic("she sank")
-    sample(gravity, angle, floating)
+    sample(gravity, angle, float_ship(ship, volume, angle))
   })
 
   levers = samples.map(point => point.lever)
@@ -208,7 +204,6 @@ fn expect_within_stray(ship: Ship, volume: F64, gravity: Point, from: F64, width
   }
 }
 
-type Millionths = Int where 0 <= it < 1_000_000
 type AnyHalvings = Int where 0 <= it <= most_halvings
 
 test "no ship's curve strays further between two angles than the search allows for" (
@@ -218,9 +213,7 @@ test "no ship's curve strays further between two angles than the search allows f
   halved: AnyHalvings,
   height_share: Millionths,
 ) {
-  light = ship.light_tonnes / ships.sea_water
-  whole = ship.sections().sum(section => polygon.area(section.outline).size * section.length)
-  volume = light + (whole - light) * F64(share) / 1e6
+  volume = volume_at(ship, F64(share) / 1e6)
   gravity = Point { y: 0.0, z: 12.0 * F64(height_share) / 1e6 }
   expect_within_stray(ship, volume, gravity, 79.0 * F64(angle_share) / 1e6, 0.5.powi(halved))
 }
@@ -239,8 +232,7 @@ test "nor does it at the sharpest bend and the largest jump that the hulls have"
 
 test "nor does it when she's nearly awash" {
   ship = each(Ship.all)
-  whole = ship.sections().sum(section => polygon.area(section.outline).size * section.length)
-  (volume, gravity) = (whole - each(0.001, 1.0), Point { y: 0.0, z: each(2.5, 3.0) })
+  (volume, gravity) = (volume_awash(ship) - each(0.001, 1.0), Point { y: 0.0, z: each(2.5, 3.0) })
   expect_within_stray(ship, volume, gravity, each(0.0, 1.0, 45.0, 79.0), 0.5.powi(each(0, 10, 18)))
 }
 
@@ -252,6 +244,6 @@ test "a curve that lies along zero isn't searched to the finest step" {
   _ = trace(weight, [], angle => {
     looks += 1
     expect looks <= 100_000  // Every thousandth of a degree comes to 82,000.
-    clipping.float(Ship.barge.sections(), volume, angle) else panic("she sank")
+    float_ship(:barge, volume, angle)
   })
 }

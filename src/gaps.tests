@@ -1,3 +1,4 @@
+import ./helpers { curve_in }
 import ./loading { Cargo }
 import ./older { StripCount }
 import ./plan { Plan }
@@ -15,8 +16,8 @@ fn widest_gap(ship: Ship, strips: StripCount) -> F64 {
   for step in 0..=10 {
     cargo = Cargo { name: "ore", tonnes: loading.Tonnes(step * tonnes_per_step), height: 2 }
     found = study.run(Plan { ship, cargo: [cargo] }, strips)
-    clipped = found.by_clipping.curve else panic("she sank")
-    stripped = found.by_strips.curve else panic("she sank")
+    clipped = curve_in(found.by_clipping)
+    stripped = curve_in(found.by_strips)
     for size in sizes(clipped, stripped) { widest = max(widest, size) }
   }
 

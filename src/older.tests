@@ -1,8 +1,8 @@
 // These tests call the real Rust code, in its sandbox.
+import ./helpers { afloat }
 
 fn float_box(volume: F64, heel: F64, strips: StripCount = 100) -> Floating {
-  StripHull.cut([Section.box(40.0, 10.0, 5.0)], strips).float(volume, heel)
-    else panic("the box sank")
+  afloat(StripHull.cut([Section.box(40.0, 10.0, 5.0)], strips).float(volume, heel))
 }
 
 test "an upright box floats at its volume over its plan area" {
@@ -27,7 +27,7 @@ test "a heeled box's buoyancy moves to the low side" {
 
 test "a V-shaped section's buoyancy is two thirds of the way up to the water" {
   vee = Section.mirrored(10.0, [Point { y: 0.0, z: 0.0 }, Point { y: 4.0, z: 4.0 }])
-  floating = StripHull.cut([vee], 400).float(90.0, 0.0) else panic("it sank")
+  floating = afloat(StripHull.cut([vee], 400).float(90.0, 0.0))
   expect floating.waterline.is_near(3.0, 0.001) and floating.buoyancy.z.is_near(2.0, 0.001)
 }
 

@@ -1,4 +1,4 @@
-import ./clipping
+import ./helpers { Millionths, float_ship, volume_at }
 import ./polygon
 import ./ships { Ship }
 
@@ -7,7 +7,7 @@ fn opening_at(height: Height, offset: Metres) -> Opening {
 }
 
 fn waterline_of(ship: Ship, volume: F64, angle: F64) -> F64 {
-  (clipping.float(ship.sections(), volume, angle) else panic("she sank")).waterline
+  float_ship(ship, volume, angle).waterline
 }
 
 fn angle_with(opening: Opening, waterline_at: fn(F64) -> F64) -> F64? {
@@ -75,14 +75,7 @@ fn expect_within_dip(ship: Ship, volume: F64, from: F64, width: F64) {
   }
 }
 
-type Millionths = Int where 0 <= it < 1_000_000
 type Halvings = Int where 0 <= it <= 20
-
-fn volume_at(ship: Ship, share: F64) -> F64 {
-  light = ship.light_tonnes / ships.sea_water
-  whole = ship.sections().sum(section => polygon.area(section.outline).size * section.length)
-  light + (whole - light) * share
-}
 
 test "no opening dips further between two angles than the search allows for" (
   ship: Ship,

@@ -1,3 +1,4 @@
+import ./helpers { afloat, curve_in }
 import ./hull { Point }
 import ./invented
 import ./loading { Cargo, Tonnes }
@@ -6,8 +7,6 @@ import ./ships { Metres, Ship }
 import ./tanks { Sounding }
 
 const barge_plan: Str = embed "../plans/barge.plan"
-
-fn curve_in(outcome: Outcome) -> Curve { outcome.curve else panic("she sank") }
 
 // These formulas are from docs/barge-by-hand.md.
 const bm = 100.0 / 30.0
@@ -72,7 +71,7 @@ test "by both methods, free surfaces take their rise off GM, and shorten every l
     (found.by_clipping, by_clipping(given.ship.sections(), frozen, [])),
     (found.by_strips, by_strips(given.ship.sections(), frozen, [], 20)),
   ] {
-    (slack, solid) = (curve_in(outcome), if_frozen else panic("she sank"))
+    (slack, solid) = (curve_in(outcome), afloat(if_frozen))
     expect slack.draft == solid.draft and slack.gm.is_near(solid.gm - rise, 1e-12)
     for angle in 0..=80 {
       heel = F64(angle).to_radians()

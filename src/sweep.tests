@@ -1,3 +1,4 @@
+import ./helpers { curve_in }
 import ./limits { Limit }
 import ./loading { Cargo, Height }
 import ./openings { Opening }
@@ -24,8 +25,8 @@ test "a sweep says the same as studying each load by itself" {
 
   for angle in [1, 30, 80] {
     sizes = studies.map(found => {
-      clipped = found.by_clipping.curve else panic("she sank")
-      stripped = found.by_strips.curve else panic("she sank")
+      clipped = curve_in(found.by_clipping)
+      stripped = curve_in(found.by_strips)
       (clipped.lever(angle) - stripped.lever(angle)).abs()
     })
 
@@ -59,7 +60,7 @@ test "the widest gap between flooding angles is that of the loads by themselves,
   given = barge_with_vent(8, 0)
   gaps_by_load = List.filled_by(20, index => {
     found = study.run(invented.load(given, 1, index + 1), 1)
-    clipped = found.by_clipping.curve else panic("she sank")
+    clipped = curve_in(found.by_clipping)
     expect found.by_strips.curve?.flooding is none
     80.0 - (clipped.opening_angles[0] else 80.0)
   })
