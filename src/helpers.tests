@@ -3,7 +3,7 @@ import ./clipping
 import ./curve { Curve }
 import ./hull { Floating }
 import ./polygon
-import ./ships { Ship }
+import ./ships { Ship, Tank }
 import ./study { Outcome }
 
 // Unwraps an answer that's none only if she sinks.
@@ -27,4 +27,17 @@ pub fn volume_awash(ship: Ship) -> F64 {
 pub fn volume_at(ship: Ship, share: F64) -> F64 {
   light = ship.light_tonnes / ships.sea_water
   light + (volume_awash(ship) - light) * share
+}
+
+pub fn tank_named(ship: Ship, name: Str) -> Tank {
+  ship.tanks().first_where(tank => tank.name == name) else panic("no tank")
+}
+
+// A plan's line for each tank, with the amounts in the same order.
+pub fn tank_lines(tanks: [Tank], amounts: [Text]) -> Text {
+  List.filled_by(tanks.size, at => "tank {tanks[at].name} {amounts[at]}\n").join("")
+}
+
+pub fn tank_lines_all_at(tanks: [Tank], amount: Text) -> Text {
+  tank_lines(tanks, List.filled(tanks.size, amount))
 }

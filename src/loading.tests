@@ -1,5 +1,7 @@
+import ./helpers { tank_named }
+
 fn sounded(ship: Ship, name: Str, metres: Metres) -> Sounding {
-  Sounding(ship.tanks().first_where(tank => tank.name == name) else panic("no tank"), metres)
+  Sounding(tank_named(ship, name), metres)
 }
 
 test "a light ship is her own weight" {

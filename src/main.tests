@@ -1,5 +1,6 @@
 // These tests run the real main, with the real Rust, on a simulated machine.
 import server/scenarios { CommandResult, run_command }
+import ./helpers { tank_lines, tank_lines_all_at }
 import ./hull { Floating, Point }
 import ./older { Contents, Older, StripHull }
 import ./ships { Ship }
@@ -66,7 +67,7 @@ test "I'm told when only the strips pass a load" with scenarios {
 
 test "I'm told when she sinks by one method and passes by the other" with scenarios {
   // One strip makes each section a box, which holds more than the hull does.
-  soundings = Ship.coaster.tanks().map(tank => "tank {tank.name} 0\n").join("")
+  soundings = tank_lines_all_at(Ship.coaster.tanks(), "0")
   overloaded = "ship coaster\ncargo ore 2500 1\n{soundings}limit draft <= 9"
   outcome = run_on(overloaded, "check plan --strips 1")
   expect outcome.exit_code == 3
@@ -493,11 +494,12 @@ fn sand_barge(ballast: Str) -> Text {
   "ship barge\ncargo sand 656 3.5\ntank ballast {ballast}\nlimit gm >= 0.15\n"
 }
 
+const timber_and_limits =
+  "cargo timber 300 6.8\nlimit draft <= 4.3\nlimit gm >= 0.7\nlimit gz 30 >= 0.2"
+
 // The amounts are in the order of her tanks.
-fn grain_coaster(amounts: [Text]) -> Text {
-  var text = "ship coaster\ncargo grain 1160 3\ncargo timber 300 6.8\n"
-  for at, tank in Ship.coaster.tanks() { text.add("tank {tank.name} {amounts[at]}\n") }
-  "{text}limit draft <= 4.3\nlimit gm >= 0.7\nlimit gz 30 >= 0.2\n"
+fn grain_coaster(amounts: [Text], other_lines: Str = timber_and_limits) -> Text {
+  "ship coaster\ncargo grain 1160 3\n{tank_lines(Ship.coaster.tanks(), amounts)}{other_lines}\n"
 }
 
 fn soundings_shown(outcome: CommandResult) -> List<Text> {
@@ -528,23 +530,18 @@ test "a plan may mix metres and percentages" with scenarios {
   expect outcome.exit_code == 0 and has_line(outcome, "total 2079.748 3.711 0.000 416.147")
 }
 
-// The amounts are in the order of her tanks.
-fn laden_coaster(amounts: [Text], least_gm: Str) -> Text {
-  var text = "ship coaster\ncargo grain 1160 3\n"
-  for at, tank in Ship.coaster.tanks() { text.add("tank {tank.name} {amounts[at]}\n") }
-  "{text}limit gm >= {least_gm}\n"
-}
-
 test "ballast tanks at 99.95% are slack, and fail her as they do at 99.94%" with scenarios {
   amount = each("99.94%", "99.95%")
-  outcome = run_on(laden_coaster(["0", amount, amount, "0", "0", "0"], "1.5"))
+  outcome = run_on(grain_coaster(["0", amount, amount, "0", "0", "0"], "limit gm >= 1.5"))
   expect outcome.exit_code == 1 and has_line(outcome, "gm >= 1.5000 1.3759 MISSED 1.3802 MISSED")
   expect has_line(outcome, "ballast-port at 0.999 m 115.186 0.518 -2.259 266.770")
   expect has_line(outcome, "total 1910.371 3.000 0.000 533.541")
 }
 
 test "only 0% is an empty tank, and only 100% is a full one" with scenarios {
-  outcome = run_on(laden_coaster(["0%", "0.04%", "0.001%", "99.999%", "100%", "99.975%"], "1.3"))
+  outcome = run_on(
+    grain_coaster(["0%", "0.04%", "0.001%", "99.999%", "100%", "99.975%"], "limit gm >= 1.3")
+  )
   expect soundings_shown(outcome) == ["0.000", "0.001", "0.001", "2.999", "3.000", "1.999"]
   expect outcome.exit_code == 1 and has_line(outcome, "gm >= 1.3000 1.1914 MISSED 1.1939 MISSED")
   expect has_line(outcome, "total 1764.630 3.333 0.000 331.313")

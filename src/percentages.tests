@@ -1,8 +1,5 @@
+import ./helpers { tank_named }
 import ./older { Contents, Older }
-
-fn tank_named(ship: Ship, name: Str) -> Tank {
-  ship.tanks().first_where(tank => tank.name == name) else panic("no tank")
-}
 
 fn millimetres_for(ship: Ship, name: Str, percentage: Percentage) -> Int {
   sounding_for(ship, tank_named(ship, name), percentage).metres.units

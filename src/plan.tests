@@ -1,4 +1,5 @@
 import unicode
+import ./helpers { tank_lines_all_at }
 
 const smallest = "ship barge\ntank ballast 0\nlimit gm >= 0.15\n"
 
@@ -231,7 +232,7 @@ test "an opening may be as far out as the hull is, on either side, and no furthe
   (ship, sign) = (each(Ship.all), each("", "-"))
   widest = ship.sections().flat_map(section => section.outline.map(point => point.y)).max()
     else panic("a hull has corners")
-  soundings = ship.tanks().map(tank => "tank {tank.name} 0\n").join("")
+  soundings = tank_lines_all_at(ship.tanks(), "0")
   start = "ship {ship.name}\nlimit gm >= 0\n{soundings}opening vent 6 {sign}"
   expect refusal("{start}{widest}") == "accepted"
   expect refusal("{start}{(widest + 0.001).to_fixed(3)}").contains("expected an offset from")
@@ -242,17 +243,21 @@ test "a sounding isn't rounded into its table" {
     == "line 2: expected a number with at most 3 decimal places, not `2.0004`"
 }
 
+// A plan that ends with this tank's line, and has her other tanks empty.
+fn with_only(ship: Ship, tank: Tank, amount: Str) -> Text {
+  others = tank_lines_all_at(ship.tanks().filter(other => other != tank), "0")
+  "ship {ship.name}\nlimit gm >= 0\n{others}tank {tank.name} {amount}"
+}
+
 test "each tank's sounding is accepted from 0 to its depth, and refused a millimetre outside" {
   ship = each(Ship.all)
   for tank in ship.tanks() {
-    others = ship.tanks().filter(other => other != tank).map(other => "tank {other.name} 0\n")
-    start = "ship {ship.name}\nlimit gm >= 0\n{others.join("")}tank {tank.name}"
     for metres in [Metres(0), tank.depth] {
-      expect parse("{start} {metres}").soundings.last() == Sounding(tank, metres)
+      expect parse(with_only(ship, tank, "{metres}")).soundings.last() == Sounding(tank, metres)
     }
 
     for metres in [Metres.units(-1), tank.depth + 0.001] {
-      expect refusal("{start} {metres}") == "{metres} is outside {tank.name}"
+      expect refusal(with_only(ship, tank, "{metres}")) == "{metres} is outside {tank.name}"
     }
   }
 }
@@ -284,9 +289,8 @@ test "a plan with a percentage is the plan with its sounding" {
 test "every tank has a free surface, however little it's short of full or above empty" {
   ship = each(Ship.all)
   tank = each(ship.tanks())
-  others = ship.tanks().filter(other => other != tank).map(other => "tank {other.name} 0\n")
   for percentage in ["0.001%", "99.999%"] {
-    given = parse("ship {ship.name}\nlimit gm >= 0\n{others.join("")}tank {tank.name} {percentage}")
+    given = parse(with_only(ship, tank, percentage))
     expect loading.weigh(ship, [], given.soundings).total().free_surface_correction() > 0.0
   }
 }

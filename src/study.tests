@@ -1,4 +1,4 @@
-import ./helpers { afloat, curve_in }
+import ./helpers { afloat, curve_in, tank_lines_all_at }
 import ./hull { Point }
 import ./invented
 import ./loading { Cargo, Tonnes }
@@ -91,7 +91,7 @@ test "a lever that's lost for under a thousandth of a degree still ends what cou
   // A flat side lies along the water at 70.71 degrees, where this curve has a corner that's just
   // below zero. The hump before it is at 70.3 degrees, and there's a higher one at 71.7.
   cargo = "cargo ore 520.542 1.919 4.642\ncargo parcel 0.001 2 -3.32\n"
-  soundings = Ship.coaster.tanks().map(tank => "tank {tank.name} 0\n").join("")
+  soundings = tank_lines_all_at(Ship.coaster.tanks(), "0")
   bounds = ["peak-angle >= 70.2", "peak-angle >= 70.4", "vanishing-angle >= 70.72"]
   limits_text = bounds.map(bound => "limit {bound}\n").join("")
   found = run(plan.parse("ship coaster\n{cargo}{soundings}{limits_text}"))
@@ -213,7 +213,7 @@ test "an impossible answer from the strips is caught" {
 
 test "the farthest cargo and the fewest strips still give a verdict" {
   ship = each(Ship.all)
-  soundings = ship.tanks().map(tank => "tank {tank.name} 0.5\n").join("")
+  soundings = tank_lines_all_at(ship.tanks(), "0.5")
   limits_text = "limit gm >= 0\nlimit area 0 80 >= 0\nlimit gz 80 >= 0\nlimit list <= 5"
   cargo = "cargo far {each("0", "5", "1600")} {each("0", "25")} {each("-100", "100")}"
   found = run(plan.parse("ship {ship.name}\n{soundings}{cargo}\n{limits_text}"), each(1, 2, 3))

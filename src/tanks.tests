@@ -1,3 +1,4 @@
+import ./helpers { tank_named }
 import ./hull { Point }
 import ./polygon
 
@@ -150,7 +151,7 @@ test "a free surface in a full tank is caught" {
 
 test "the boxes accept a tapered tank's answer just inside each bound, and catch it just outside" {
   // At 2 m, the two boxes are 1.6 and 2.2 m broad and 5 m long, on a floor that's 1 m up.
-  fuel = Ship.coaster.tanks().first_where(tank => tank.name == "fuel-port") else panic("no tank")
+  fuel = tank_named(:coaster, "fuel-port")
   fair = Contents { volume: 18.0, centre: Point { y: -3.404, z: 2.037 }, surface_inertia: 3.333 }
   (past, is_caught) = each((0.0, false), (0.002, true))
   (answer, fault) = each(
