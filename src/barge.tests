@@ -258,12 +258,12 @@ fn wet_angle_by_hand(draft: F64, y: F64, z: F64) -> F64? {
   if angle <= 80.0 { angle } else { none }
 }
 
-type Cargo = Int where 0 <= it < 1_742_500  // in kilograms, up to one short of sinking
-type Above = Int where 0 <= it <= 8000      // in millimetres
-type Out = Int where -5000 <= it <= 5000    // the same
+type KilogramsWithNoBallast = Int where 0 <= it < 1_742_500  // up to one short of sinking
+type Above = Int where 0 <= it <= 8000                       // in millimetres
+type Out = Int where -5000 <= it <= 5000                     // the same
 
 test "at any draft, an opening's angle is the formulas', or up to a millionth of a degree less" (
-  kilograms: Cargo,
+  kilograms: KilogramsWithNoBallast,
   is_from_full: Bool,
   above: Above,
   out: Out,

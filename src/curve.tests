@@ -30,7 +30,8 @@ fn landmarks_until(floods_at: F64, lever: fn(F64) -> F64) -> Landmarks {
   made_up([keel], lever, angle => angle - floods_at).flooding?.landmarks else panic("she has none")
 }
 
-fn is_just_below(found: F64, exact: F64) -> Bool { exact - 0.003 <= found <= exact }
+// A landmark is found to within three thousandths of a degree.
+fn is_thousandths_below(found: F64, exact: F64) -> Bool { exact - 0.003 <= found <= exact }
 
 test "the area is the same as Simpson's rule gives from the levers" {
   curve = curve_of(:coaster, each(600.0, 1500.0, 2500.0), 3.8, offset: 0.1)
@@ -48,14 +49,14 @@ test "a load that's off centre lists her the same way on either side" {
   offset = 0.1 * (gm + 10.0 / 3.0 * 0.01 / 2.0)
   curve = curve_of(:barge, 1000.0, 3.0, each(offset, -offset))
   expect curve.lever(0).is_near(-offset, 1e-10)
-  expect is_just_below(0.1.atan().to_degrees(), landmarks_of(curve).list)
+  expect is_thousandths_below(0.1.atan().to_degrees(), landmarks_of(curve).list)
 }
 
 test "with a negative GM she lolls" {
   // The tangent of the loll is the square root of -2 GM / BM.
   curve = curve_of(:barge, 1000.0, 1.25 + 10.0 / 3.0 + 0.15)
   expect curve.gm.is_near(-0.15, 1e-10)
-  expect is_just_below(0.3.atan().to_degrees(), landmarks_of(curve).list)
+  expect is_thousandths_below(0.3.atan().to_degrees(), landmarks_of(curve).list)
 }
 
 test "with no lever at any angle she capsizes" {
@@ -74,7 +75,7 @@ test "of two humps, the higher counts even if whole degrees make it look lower" 
     max(1.001 - ((angle - 20.5) / 10.0).powi(2), 1.0 - ((angle - 35.0) / 10.0).powi(2))
   })
 
-  expect is_just_below(landmarks.peak_angle, 20.5)
+  expect is_thousandths_below(landmarks.peak_angle, 20.5)
 }
 
 test "a lower hump is the peak if she floods before the higher one overtakes it" {
@@ -84,7 +85,8 @@ test "a lower hump is the peak if she floods before the higher one overtakes it"
     max(1.0 - ((angle - 20.3) / 10.0).powi(2), 1.09 - ((angle - 35.0) / 10.0).powi(2))
   })
 
-  expect is_just_below(landmarks.peak_angle, peak) and landmarks.max_lever.is_near(lever, 1e-7)
+  expect is_thousandths_below(landmarks.peak_angle, peak)
+    and landmarks.max_lever.is_near(lever, 1e-7)
 }
 
 test "a lever that's regained before she floods still doesn't count" {
@@ -105,13 +107,13 @@ test "whatever the levers beyond the flooding angle are, they make no difference
   })
 
   peak = min(floods_at, 45.0)
-  expect is_just_below(landmarks.peak_angle, peak)
+  expect is_thousandths_below(landmarks.peak_angle, peak)
   expect -1e-7 <= landmarks.max_lever - (2.0 * peak).to_radians().sin() <= 1e-12
 }
 
 test "a lever that's lost only between two whole degrees still vanishes there" {
   landmarks = landmarks_for(angle => (angle - 40.3) * (angle - 40.6) / 1000.0)
-  expect is_just_below(landmarks.vanishing_angle, 40.3)
+  expect is_thousandths_below(landmarks.vanishing_angle, 40.3)
 }
 
 type Halvings = Int where 0 <= it <= halvings
@@ -145,7 +147,7 @@ test "a corner that only just crosses zero is found, from either side" (
 ) {
   corner = F64(corner_at) / 1e6
   dipped = landmarks_for(angle => min(0.02 * angle.to_radians(), vee(angle, corner, reach)))
-  expect is_just_below(dipped.vanishing_angle, corner)
+  expect is_thousandths_below(dipped.vanishing_angle, corner)
   expect dipped.peak_angle.is_near(corner / 2.0, 0.003)
 
   // Here she rests at the corner and goes over at once, so the levers past 60 degrees don't count.
@@ -218,7 +220,7 @@ test "no ship's curve strays further between two angles than the search allows f
   expect_within_stray(ship, volume, gravity, 79.0 * F64(angle_share) / 1e6, 0.5.powi(halved))
 }
 
-test "nor does it at the sharpest bend and the largest jump that the hulls have" {
+test "the bounds on a curve's straying hold at the hulls' sharpest bend and largest jump" {
   // The light barge's bilge comes out, and a side of the coaster's stern lies along the water.
   (ship, tonnes, angle) = each(
     (Ship.barge, 307.5, 0.15.atan().to_degrees()),
@@ -230,7 +232,7 @@ test "nor does it at the sharpest bend and the largest jump that the hulls have"
   expect_within_stray(ship, tonnes / ships.sea_water, Point { y: 0.0, z: 3.0 }, from, width)
 }
 
-test "nor does it when she's nearly awash" {
+test "the bounds on a curve's straying hold when she's nearly awash" {
   ship = each(Ship.all)
   (volume, gravity) = (volume_awash(ship) - each(0.001, 1.0), Point { y: 0.0, z: each(2.5, 3.0) })
   expect_within_stray(ship, volume, gravity, each(0.0, 1.0, 45.0, 79.0), 0.5.powi(each(0, 10, 18)))

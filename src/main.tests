@@ -483,7 +483,8 @@ test "a comparison gives the widest gap between the flooding angles" with scenar
     """)
 }
 
-test "that gap is given only if there are openings, and doesn't change the code" with scenarios {
+test "a comparison has a gap in flooding angles only with openings, and it doesn't change the code"
+    with scenarios {
   without = run_on(coaster, "compare plan --loads 5")
   with_them = run_on(coaster_openings, "compare plan --loads 5")
   expect without.exit_code == 0 and not without.stdout.contains("flooding")

@@ -18,15 +18,16 @@ fn angle_in(ship: Ship, volume: F64, opening: Opening) -> F64? {
   angle_with(opening, angle => waterline_of(ship, volume, angle))
 }
 
-fn is_just_below(found: F64?, exact: F64, by: F64 = 1e-6) -> Bool {
+// An opening's angle is always early, and usually by no more than a millionth of a degree.
+fn is_wet_just_before(found: F64?, exact: F64, by: F64 = 1e-6) -> Bool {
   found is some(angle) and exact - by <= angle < exact
 }
 
 test "at half depth the barge turns about her middle, and an opening's sign doesn't matter" {
-  expect is_just_below(angle_in(:barge, 1000.0, opening_at(5, each(2.5, -2.5))), 45.0)
+  expect is_wet_just_before(angle_in(:barge, 1000.0, opening_at(5, each(2.5, -2.5))), 45.0)
 
   // This one nears the water as slowly as any can, by a millimetre to a radian.
-  expect is_just_below(angle_in(:barge, 1000.0, opening_at(2.501, 0.001)), 45.0)
+  expect is_wet_just_before(angle_in(:barge, 1000.0, opening_at(2.501, 0.001)), 45.0)
 }
 
 test "an opening that's on or under the water when she's upright has an angle of 0" {
@@ -36,13 +37,16 @@ test "an opening that's on or under the water when she's upright has an angle of
 test "an opening is dry unless it touches by 80 degrees" {
   // The tangent of 80 degrees is 5.6713.
   expect angle_in(:barge, 1000.0, opening_at(8.172, 1)) is none
-  expect is_just_below(angle_in(:barge, 1000.0, opening_at(8.171, 1)), 5.671.atan().to_degrees())
+  expect is_wet_just_before(
+    angle_in(:barge, 1000.0, opening_at(8.171, 1)),
+    5.671.atan().to_degrees(),
+  )
 }
 
 test "a touch counts even if the opening only grazes the water" {
   // At a draft of 1 m, the water rises to exactly 2 m at this offset, and then falls again.
   graze = 0.8.atan().to_degrees()
-  expect is_just_below(angle_in(:barge, 400.0, opening_at(2, 2.5)), graze, by: 0.0002)
+  expect is_wet_just_before(angle_in(:barge, 400.0, opening_at(2, 2.5)), graze, by: 0.0002)
   expect angle_in(:barge, 400.0, opening_at(2.001, 2.5)) is none
 }
 
@@ -59,7 +63,7 @@ test "a dip of a few nanometres is found, though she floods for good later on" (
     max(depth - 0.03 * (angle - corner).to_radians().abs(), angle - 75.0)
   })
 
-  expect is_just_below(found, corner - (depth / 0.03).to_degrees())
+  expect is_wet_just_before(found, corner - (depth / 0.03).to_degrees())
 }
 
 // The clearances at seven angles inside a stretch, against the line between its ends. A dry opening
@@ -87,14 +91,14 @@ test "no opening dips further between two angles than the search allows for" (
   expect_within_dip(ship, volume_at(ship, F64(share) / 1e6), from, 0.5.powi(halved))
 }
 
-test "nor does it as the light barge's bilge comes out, or when she's nearly awash" {
+test "the bound on a dip holds as the light barge's bilge comes out, and for a ship nearly awash" {
   (ship, share, width) = (each(Ship.all), each(0.0, 0.999, 0.999999), 0.5.powi(each(0, 5, 10)))
   for from in [0.0, 0.15.atan().to_degrees(), 45.0, 79.0] {
     expect_within_dip(ship, volume_at(ship, share), from, width)
   }
 }
 
-test "nor does it where any flat side of a hull lies along the water" {
+test "the bound on a dip holds where any flat side of a hull lies along the water" {
   ship = each(Ship.all)
   sections = ship.sections()
   for section in sections {

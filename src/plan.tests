@@ -213,7 +213,9 @@ test "a name with anything that I can't see is refused by the first one's code" 
   }
 }
 
-test "a name may hold any other character, and a comment may hold those too" (character: Char) {
+test "a name may hold anything but white space and controls, and a comment may hold those too" (
+  character: Char,
+) {
   if unseen.has(character) or character == '#' { return }
   name = "blé{character}"
   read_back = parse("{smallest}cargo {name} 5 3 # 5\u{a0}t\u{7}\nopening {name} 6 3")

@@ -60,19 +60,19 @@ test "every millimetre of every table passes the check, and fits the tank's shap
   }
 }
 
-table Figure | fault: Fault {
-  volume     | :volume
-  height     | :centre
-  across     | :centre
-  inertia    | :surface
+table Quantity | fault: Fault {
+  volume       | :volume
+  height       | :centre
+  across       | :centre
+  inertia      | :surface
 }
 
-// Checks an answer that's exact but for one figure, which is out by `times` what's allowed.
-fn fault_when_out(tank: Tank, millimetres: Int, figure: Figure, times: F64) -> Fault? {
+// Checks an answer that's exact but for one quantity, which is out by `times` what's allowed.
+fn fault_when_out(tank: Tank, millimetres: Int, quantity: Quantity, times: F64) -> Fault? {
   full = clipped(tank, tank.depth.units)
   var answer = clipped(tank, millimetres)
   if not (0 < millimetres < tank.depth.units) { answer.surface_inertia = 0.0 }
-  match figure {
+  match quantity {
     :volume => answer.volume += times * full.volume / 200.0
     :height => answer.centre.z += times / 200.0
     :across => answer.centre.y += times / 200.0
@@ -83,21 +83,21 @@ fn fault_when_out(tank: Tank, millimetres: Int, figure: Figure, times: F64) -> F
 }
 
 test "at any sounding of any tank, a figure that's further from its shape than allowed is caught" {
-  (ship, figure, times) = (each(Ship.all), each(Figure.all), each(-20.0, -1.0001, 1.0001, 20.0))
+  (ship, quantity, times) = (each(Ship.all), each(Quantity.all), each(-20.0, -1.0001, 1.0001, 20.0))
   for tank in ship.tanks() {
     for millimetres in 0..=tank.depth.units {
-      expect fault_when_out(tank, millimetres, figure, times) == figure.fault
+      expect fault_when_out(tank, millimetres, quantity, times) == quantity.fault
     }
   }
 }
 
-test "a figure that's just within that is accepted, where the two boxes leave room for it" {
-  (figure, times) = (each(Figure.all), each(-0.9999, 0.9999))
+test "a figure that's just close enough to the shape is accepted, if the boxes leave room for it" {
+  (quantity, times) = (each(Quantity.all), each(-0.9999, 0.9999))
   for tank in Ship.coaster.tanks().filter(tank => tank.bottom != tank.top) {
     // Both of the fore-peak's boxes are on the centreline.
-    has_room = figure != :across or tank.name != "fore-peak"
+    has_room = quantity != :across or tank.name != "fore-peak"
     for millimetres in tank.depth.units / 2..tank.depth.units * 9 / 10 {
-      expect (fault_when_out(tank, millimetres, figure, times) is none) == has_room
+      expect (fault_when_out(tank, millimetres, quantity, times) is none) == has_room
     }
   }
 }
