@@ -1,7 +1,7 @@
-// Checks the barge against the second half of docs/barge-by-hand.md. The formulas here share no
+// Checks the barge against docs/barge-by-hand.md, in that page's order. The formulas here share no
 // code with the program, and need no search for a waterline.
 import ./curve { Curve, Weight }
-import ./helpers { curve_in, float_ship }
+import ./helpers { barge_plan, curve_in, float_ship, study_barge_with }
 import ./hull { Point }
 import ./plan
 import ./study
@@ -11,6 +11,53 @@ const deep: Str = embed "../plans/barge-deep.plan"
 const listed: Str = embed "../plans/barge-listed.plan"
 const with_openings: Str = embed "../plans/barge-openings.plan"
 
+// Half depth has formulas of its own. They're a second check beside ByHand's, so keep the two
+// apart.
+const half_depth_bm = 100.0 / 30.0
+const half_depth_gm = 1.25 + half_depth_bm - 3.145
+
+fn half_depth_lever(degrees: Int) -> F64 {
+  heel = F64(degrees).to_radians()
+  if heel.tan() <= 0.5 {
+    return (half_depth_gm + half_depth_bm * heel.tan().powi(2) / 2.0) * heel.sin()
+  }
+
+  c = 1.0 / heel.tan()
+  (2.5 - 5.0 * c * c / 24.0) * heel.cos() - (0.645 + 5.0 * c / 12.0) * heel.sin()
+}
+
+test "at half depth the barge matches the answer worked by hand, at every degree" {
+  (gm, bm) = (half_depth_gm, half_depth_bm)
+  found = curve_in(study.run(plan.parse(barge_plan)).by_clipping)
+  expect found.draft.is_near(2.5, 1e-9) and found.gm.is_near(gm, 1e-9)
+  for angle in 0..=80 {
+    expect found.lever(angle).is_near(half_depth_lever(angle), 1e-9)
+  }
+
+  for angle in 0..=26 {
+    cos = F64(angle).to_radians().cos()
+    expect found.area(0, angle).is_near(gm * (1.0 - cos) + bm * (1.0 / cos + cos - 2.0) / 2.0, 1e-9)
+  }
+}
+
+test "each kind of limit is met and missed where the answer by hand says" {
+  (met, missed) = each(
+    ("draft <= 2.5001", "draft <= 2.4999"),
+    ("list <= 0.001", "list <= -0.0001"),
+    ("gm >= 1.4383", "gm >= 1.4384"),
+    ("gz 20 >= 0.5674", "gz 20 >= 0.5675"),  // It's 0.56745, which rounds up.
+    ("max-gz >= 0.9885", "max-gz >= 0.9886"),
+    ("peak-angle >= 35.008", "peak-angle >= 35.012"),
+    ("vanishing-angle >= 72.636", "vanishing-angle >= 72.638"),
+    ("area 0 20 >= 0.0931", "area 0 20 >= 0.0932"),
+    ("area 20 45 >= 0.3829", "area 20 45 >= 0.383"),
+  )
+
+  expect study_barge_with(met).by_clipping.findings.all(finding => finding.is_met)
+  expect study_barge_with(missed).by_clipping.findings.count(finding => not finding.is_met) == 1
+}
+
+// The formulas for any draft and heel.
 data ByHand { draft: F64, kg: F64, offset: F64 = 0.0 }
 
 fn ByHand.bm(self) -> F64 { 100.0 / (12.0 * @draft) }

@@ -2,9 +2,15 @@
 import ./clipping
 import ./curve { Curve }
 import ./hull { Floating }
+import ./plan
 import ./polygon
 import ./ships { Ship, Tank }
-import ./study { Outcome }
+import ./study { Outcome, Study }
+
+// The barge at half her depth.
+pub const barge_plan: Str = embed "../plans/barge.plan"
+
+pub fn study_barge_with(limit: Str) -> Study { study.run(plan.parse("{barge_plan}limit {limit}")) }
 
 // Unwraps an answer that's none only if she sinks.
 pub fn afloat<T>(take answer: T?) -> T { answer else panic("she sank") }

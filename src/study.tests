@@ -1,4 +1,4 @@
-import ./helpers { afloat, curve_in, tank_lines_all_at }
+import ./helpers { afloat, barge_plan, curve_in, study_barge_with, tank_lines_all_at }
 import ./hull { Point }
 import ./invented
 import ./loading { Cargo, Tonnes }
@@ -6,56 +6,11 @@ import ./older { Older }
 import ./ships { Metres, Ship }
 import ./tanks { Sounding }
 
-const barge_plan: Str = embed "../plans/barge.plan"
-
-// These formulas are from docs/barge-by-hand.md.
-const bm = 100.0 / 30.0
-const gm = 1.25 + bm - 3.145
-
-fn lever_by_hand(degrees: Int) -> F64 {
-  heel = F64(degrees).to_radians()
-  if heel.tan() <= 0.5 { return (gm + bm * heel.tan().powi(2) / 2.0) * heel.sin() }
-  c = 1.0 / heel.tan()
-  (2.5 - 5.0 * c * c / 24.0) * heel.cos() - (0.645 + 5.0 * c / 12.0) * heel.sin()
-}
-
-test "the barge matches the answer worked by hand, at every degree" {
-  found = curve_in(run(plan.parse(barge_plan)).by_clipping)
-  expect found.draft.is_near(2.5, 1e-9) and found.gm.is_near(gm, 1e-9)
-  for angle in 0..=80 {
-    expect found.lever(angle).is_near(lever_by_hand(angle), 1e-9)
-  }
-
-  for angle in 0..=26 {
-    cos = F64(angle).to_radians().cos()
-    expect found.area(0, angle).is_near(gm * (1.0 - cos) + bm * (1.0 / cos + cos - 2.0) / 2.0, 1e-9)
-  }
-}
-
-fn barge_with(limit: Str) -> Study { run(plan.parse("{barge_plan}limit {limit}")) }
-
-test "each kind of limit is met and missed where the answer by hand says" {
-  (met, missed) = each(
-    ("draft <= 2.5001", "draft <= 2.4999"),
-    ("list <= 0.001", "list <= -0.0001"),
-    ("gm >= 1.4383", "gm >= 1.4384"),
-    ("gz 20 >= 0.5674", "gz 20 >= 0.5675"),  // It's 0.56745, which rounds up.
-    ("max-gz >= 0.9885", "max-gz >= 0.9886"),
-    ("peak-angle >= 35.008", "peak-angle >= 35.012"),
-    ("vanishing-angle >= 72.636", "vanishing-angle >= 72.638"),
-    ("area 0 20 >= 0.0931", "area 0 20 >= 0.0932"),
-    ("area 20 45 >= 0.3829", "area 20 45 >= 0.383"),
-  )
-
-  expect barge_with(met).by_clipping.findings.all(finding => finding.is_met)
-  expect barge_with(missed).by_clipping.findings.count(finding => not finding.is_met) == 1
-}
-
 test "a limit between the two methods' answers splits the verdict" {
   // 200 strips lose a 40,000th of BM, so they make GM 1.43825 m, where it's 1.43833 m.
-  expect barge_with("gm >= 1.4382").verdict() == :pass
-  expect barge_with("gm >= 1.4383").verdict() == :only_clipping_passes
-  expect barge_with("gm >= 1.4384").verdict() == :miss
+  expect study_barge_with("gm >= 1.4382").verdict() == :pass
+  expect study_barge_with("gm >= 1.4383").verdict() == :only_clipping_passes
+  expect study_barge_with("gm >= 1.4384").verdict() == :miss
 }
 
 test "by both methods, free surfaces take their rise off GM, and shorten every lever" {
