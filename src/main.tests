@@ -1,20 +1,25 @@
 // These tests run the real main, with the real Rust, on a simulated machine.
 import server/scenarios { CommandResult, run_command }
-import ./helpers { tank_lines, tank_lines_all_at }
-import ./hull { Floating, Point }
-import ./older { Contents, Older, StripHull }
+import ./helpers { barge_plan, tank_lines, tank_lines_all_at }
 import ./ships { Ship }
 
-const barge: Str = embed "../plans/barge.plan"
-const coaster: Str = embed "../plans/coaster.plan"
+pub const coaster_plan: Str = embed "../plans/coaster.plan"
 const coaster_arrival: Str = embed "../plans/coaster-arrival.plan"
-const coaster_slack: Str = embed "../plans/coaster-slack.plan"
+pub const coaster_slack: Str = embed "../plans/coaster-slack.plan"
 const coaster_openings: Str = embed "../plans/coaster-openings.plan"
 const barge_report: Str = embed "../test/barge.out"
 const coaster_openings_report: Str = embed "../test/coaster-openings.out"
 
+pub const half_depth = "ship barge\ncargo sand 717.5 3\ntank ballast 0\n"
+
+pub fn sand_barge(ballast: Str) -> Text {
+  "ship barge\ncargo sand 656 3.5\ntank ballast {ballast}\nlimit gm >= 0.15\n"
+}
+
+pub const every_command = ["check plan", "compare plan --loads 1", "invent plan 1"]
+
 // Runs a command on a machine that has `text` in a file named plan.
-fn run_on(text: Str, arguments: Str = "check plan") -> CommandResult {
+pub fn run_on(text: Str, arguments: Str = "check plan") -> CommandResult {
   var outcome = CommandResult {}
   scenarios.run(main, autostart: false, files: [("plan", text)], () => {
     outcome = run_command(arguments)
@@ -25,19 +30,17 @@ fn run_on(text: Str, arguments: Str = "check plan") -> CommandResult {
 }
 
 // Looks for a line of the output, whatever the spacing between its words.
-fn has_line(outcome: CommandResult, wanted: Str) -> Bool {
+pub fn has_line(outcome: CommandResult, wanted: Str) -> Bool {
   outcome.stdout.lines().any(line => line.words().list().join(" ") == wanted)
 }
 
-fn refused(message: Str) -> CommandResult {
-  CommandResult { exit_code: 2, stderr: "righting: {message}\n" }
-}
-
 test "the barge's whole report" with scenarios {
-  expect run_on(barge) == CommandResult { stdout: barge_report }
+  expect run_on(barge_plan) == CommandResult { stdout: barge_report }
 }
 
-test "the coaster's sample plan passes" with scenarios { expect run_on(coaster).exit_code == 0 }
+test "the coaster's sample plan passes" with scenarios {
+  expect run_on(coaster_plan).exit_code == 0
+}
 
 test "slack tanks fail a load that passes with them pressed up" with scenarios {
   expect run_on(coaster_slack).exit_code == 1
@@ -46,21 +49,21 @@ test "slack tanks fail a load that passes with them pressed up" with scenarios {
 
 test "a load that would pass if it were rounded fails" with scenarios {
   // One more kilogram puts her down by 0.0024 mm.
-  outcome = run_on("{barge.replace("656 ", "656.001 ")}limit draft <= 2.5")
+  outcome = run_on("{barge_plan.replace("656 ", "656.001 ")}limit draft <= 2.5")
   expect outcome.exit_code == 1
   expect has_line(outcome, "draft <= 2.5000 2.5001 MISSED 2.5001 MISSED")
   expect has_line(outcome, "FAIL: both methods find a limit that isn't met.")
 }
 
 test "I'm told when only clipping passes a load" with scenarios {
-  outcome = run_on("{barge}limit gm >= 1.4383")
+  outcome = run_on("{barge_plan}limit gm >= 1.4383")
   expect outcome.exit_code == 3
   expect has_line(outcome, "gm >= 1.4383 1.4383 met 1.4382 MISSED the methods disagree")
   expect outcome.stdout.ends_with("DISAGREE. Clipping passes this load, and strips fail it.\n")
 }
 
 test "I'm told when only the strips pass a load" with scenarios {
-  outcome = run_on("{coaster}limit gm >= 1.13")
+  outcome = run_on("{coaster_plan}limit gm >= 1.13")
   expect outcome.exit_code == 3
   expect outcome.stdout.ends_with("DISAGREE. Strips pass this load, and clipping fails it.\n")
 }
@@ -85,7 +88,7 @@ test "a ship that sinks or capsizes fails, and the report says which" with scena
     ("mast 240 25", "Rests at degrees capsizes capsizes"),
   )
 
-  outcome = run_on("{barge}cargo {cargo}")
+  outcome = run_on("{barge_plan}cargo {cargo}")
   expect outcome.exit_code == 1 and has_line(outcome, line)
   expect has_line(outcome, "draft <= 3.0000 none MISSED none MISSED")
 }
@@ -118,8 +121,6 @@ fn first_flooded_row(outcome: CommandResult) -> Str? {
   row = try outcome.stdout.lines().first_where(line => line.ends_with("|flooded"))
   row.words().first()
 }
-
-const half_depth = "ship barge\ncargo sand 717.5 3\ntank ballast 0\n"
 
 test "each opening's angle is given in the plan's order, and the least floods her" with scenarios {
   openings_text = "opening mast 25 0\nopening vent 6 -3\nopening vent 5 2.5"
@@ -295,18 +296,12 @@ test "dry openings are taken as 80 degrees, and spare the lever there" with scen
   expect has_line(outcome, "gz 80 >= -1.0000 0.0159 met 0.0158 met")
 }
 
-test "a limit on flooding is refused without an opening, by every command" with scenarios {
-  command = each("check plan", "compare plan", "invent plan 1")
-  expect run_on("{half_depth}limit flooding-angle >= 40", command)
-    == refused("there's a limit on flooding-angle, but no opening to flood by")
-}
-
 test "the coaster's sample plan fails once her openings are in it" with scenarios {
   expect run_on(coaster_openings) == CommandResult { exit_code: 1, stdout: coaster_openings_report }
 }
 
 test "a load to port is heeled to port" with scenarios {
-  outcome = run_on("{barge}cargo crane 10 5 -4")
+  outcome = run_on("{barge_plan}cargo crane 10 5 -4")
   expect has_line(outcome, "Righting lever (GZ) in metres, heeling to port:")
 }
 
@@ -317,33 +312,11 @@ test "a coaster with matching tanks on each side is heeled to starboard" with sc
   expect has_line(outcome, "Righting lever (GZ) in metres, heeling to starboard:")
 }
 
-test "a sounding outside its table is refused, by every command" with scenarios {
-  metres = each("2.001", "-0.001", "9.000")
-  command = each("check plan", "compare plan", "invent plan 1")
-  expect run_on(barge.replace("ballast 1.0", "ballast {metres}"), command) == refused(
-    "the sounding of {metres} m is outside the table for ballast, which runs from 0 to 2.000 m"
-  )
-}
-
-test "a space in a cargo's name doesn't lose its weight, under any command" with scenarios {
-  cargo = each("hold 1 80 3", "lift 10 25.001", "lift 10 -0.001")
-  command = each("check plan", "compare plan", "invent plan 1")
-  expect run_on("ship barge\ncargo {cargo}\ntank ballast 0\nlimit draft <= 0.9", command)
-    == refused("line 2: expected a height from 0 to 25 m; a cargo's name is one word")
-}
-
 test "a name of one word keeps its weight, and cargo may be 25 m up" with scenarios {
   cargo = "cargo hold-1 80 3\ncargo lift 10 25"
   outcome = run_on("ship barge\n{cargo}\ntank ballast 0\nlimit draft <= 0.9")
   expect outcome.exit_code == 1 and has_line(outcome, "total 397.500 3.167 0.000 0.000")
   expect has_line(outcome, "draft <= 0.9000 0.9696 MISSED 0.9696 MISSED")
-}
-
-test "a space between a weight's thousands is refused, under any command" with scenarios {
-  tonnes = each("1 000", "1 025", "1 000.5")
-  command = each("check plan", "compare plan --loads 1", "invent plan 1")
-  expect run_on("ship barge\ncargo grain {tonnes} 3\ntank ballast 0\nlimit draft <= 3", command)
-    == refused("line 2: a height can't begin with three digits; write thousands with no space")
 }
 
 test "a thousand tonnes with no space are all aboard" with scenarios {
@@ -360,97 +333,23 @@ test "accents, digits in a name, a leading zero and a comment's pasted space are
   expect outcome.exit_code == 0 and has_line(outcome, "total 1025.000 3.020 0.000 128.125")
 }
 
-fn with_containers(line: Str) -> Text { coaster_slack.replace("cargo containers  330  7.0", line) }
-
-test "a pasted space in a name is refused by its code, under any command" with scenarios {
-  (space, code) = each(
-    ("\u{a0}", "U+00A0"),
-    ("\u{202f}", "U+202F"),
-    ("\u{2009}", "U+2009"),
-    ("\u{3000}", "U+3000"),
-  )
-
-  line = each("cargo containers{space}330 7.0 0", "opening vent{space}aft 6.3 4.5")
-  command = each("check plan", "compare plan --loads 1", "invent plan 1")
-  expect run_on(with_containers(line), command)
-    == refused("line 6: a name can't hold white space or a control character, and this has {code}")
-}
-
-test "a cargo with no name is refused, under any command" with scenarios {
-  command = each("check plan", "compare plan --loads 1", "invent plan 1")
-  expect run_on(with_containers("cargo 330 7.0 0"), command)
-    == refused("line 6: a name can't be a number; write the cargo's name before `330`")
-}
-
-test "a plan that can't be read is refused" with scenarios {
-  expect run_on(barge, "check other") == refused("other: no such file or folder")
-  expect run_on("ship barge\nsand 5")
-    == refused("line 2: expected `cargo`, `tank`, `opening` or `limit`")
-}
-
-test "a wrong answer from Rust gives no report" with scenarios {
-  Older.tank_contents.answer_next(Contents {
-    volume: 60.0,
-    centre: Point { y: 0.0, z: 0.5 },
-    surface_inertia: 0.0,
-  })
-
-  message = "righting: the older module's table for ballast gives an impossible free surface\n"
-  expect run_on(barge) == CommandResult { exit_code: 4, stderr: message }
-}
-
-test "a full fore-peak that's given as 8.4 cubic metres, and not 28, gives no report"
-    with scenarios {
-  full = "{coaster.replace("fore-peak          0", "fore-peak 3.5")}limit draft <= 3.74"
-  outcome = run_on(full)
-  expect outcome.exit_code == 1
-  expect has_line(outcome, "fore-peak at 3.500 m 28.700 3.158 0.000 0.000")
-  expect has_line(outcome, "draft <= 3.7400 3.7562 MISSED 3.7561 MISSED")
-
-  Older.tank_contents.answer_next(Contents {
-    volume: 8.4,
-    centre: Point { y: 0.0, z: 3.158 },
-    surface_inertia: 0.0,
-  })
-
-  message = "righting: the older module's table for fore-peak gives an impossible volume\n"
-  expect run_on(full) == CommandResult { exit_code: 4, stderr: message }
-}
-
-test "a wrong answer from the strips gives no report" with scenarios {
-  StripHull.float.answer_next(Floating {
-    waterline: F64.nan(),
-    buoyancy: Point { y: 0.0, z: 1.25 },
-    waterplane_inertia: 3333.0,
-  })
-
-  message = "righting: the older module's strips give an impossible answer at 0 degrees\n"
-  expect run_on(barge, each("check plan", "compare plan"))
-    == CommandResult { exit_code: 4, stderr: message }
-}
-
-test "a wrong command line is refused" with scenarios {
-  outcome = run_on(barge, each("", "check plan --strips 0", "compare plan --loads 0"))
-  expect outcome.exit_code == 2 and outcome.stdout.is_empty()
-}
-
 test "an invented load keeps the plan's ship and limits" with scenarios {
-  outcome = run_on(barge, "invent plan 7")
+  outcome = run_on(barge_plan, "invent plan 7")
   expect outcome.exit_code == 0
   made = plan.parse(outcome.stdout)
-  expect made.ship == :barge and made.limits == plan.parse(barge).limits
-  expect run_on(barge, "invent plan 7 --seed 2") != outcome
+  expect made.ship == :barge and made.limits == plan.parse(barge_plan).limits
+  expect run_on(barge_plan, "invent plan 7 --seed 2") != outcome
 }
 
 test "an invented load keeps the openings, and is otherwise the same" with scenarios {
-  without = run_on(coaster, "invent plan 7").stdout
+  without = run_on(coaster_plan, "invent plan 7").stdout
   kept = "opening vent 6.300 -4.500\nopening door 6.000 0.000\n"
-  expect run_on("{coaster}opening vent 6.3 -4.5\nopening door 6 0", "invent plan 7")
+  expect run_on("{coaster_plan}opening vent 6.3 -4.5\nopening door 6 0", "invent plan 7")
     == CommandResult { stdout: without.replace("limit draft", "{kept}limit draft") }
 }
 
 test "the usual strips agree with clipping across loads" with scenarios {
-  outcome = run_on(each(barge, coaster), "compare plan --loads 10")
+  outcome = run_on(each(barge_plan, coaster_plan), "compare plan --loads 10")
   expect outcome.exit_code == 0 and has_line(outcome, "The methods disagree 0")
   expect has_line(outcome, "The curves agree within 2.00 mm at every whole degree.")
 }
@@ -485,14 +384,10 @@ test "a comparison gives the widest gap between the flooding angles" with scenar
 
 test "a comparison has a gap in flooding angles only with openings, and it doesn't change the code"
     with scenarios {
-  without = run_on(coaster, "compare plan --loads 5")
+  without = run_on(coaster_plan, "compare plan --loads 5")
   with_them = run_on(coaster_openings, "compare plan --loads 5")
   expect without.exit_code == 0 and not without.stdout.contains("flooding")
   expect with_them.exit_code == 0 and with_them.stdout.contains("angles differ by up to 0.00")
-}
-
-fn sand_barge(ballast: Str) -> Text {
-  "ship barge\ncargo sand 656 3.5\ntank ballast {ballast}\nlimit gm >= 0.15\n"
 }
 
 const timber_and_limits =
@@ -577,30 +472,4 @@ test "a percentage changes none of the invented loads, which are in metres" with
 
   compared = run_on(sand_barge("75%"), "compare plan --loads 5")
   expect compared.exit_code == 0 and compared == run_on(sand_barge("0"), "compare plan --loads 5")
-}
-
-test "a bad percentage is refused by its line number, by every command" with scenarios {
-  (amount, message) = each(
-    (
-      "101%",
-      "line 3: expected a percentage, which runs from 0 to 100 with at most 3 decimal places, not `101%`",
-    ),
-    ("50 %", "line 3: expected the `%` straight after the number"),
-    ("50%\ntank ballast 1", "line 4: ballast already has a sounding"),
-  )
-
-  command = each("check plan", "compare plan --loads 1", "invent plan 1")
-  expect run_on(sand_barge(amount), command) == refused(message)
-}
-
-test "a wrong answer from Rust never chooses a sounding, under any command" with scenarios {
-  Older.tank_contents.answer_next(Contents {
-    volume: 0.01,
-    centre: Point { y: 0.0, z: 0.0 },
-    surface_inertia: 0.0,
-  })
-
-  message = "righting: the older module's table for ballast gives an impossible volume\n"
-  expect run_on(sand_barge("50%"), each("check plan", "compare plan", "invent plan 1"))
-    == CommandResult { exit_code: 4, stderr: message }
 }
