@@ -1,7 +1,7 @@
 // The command lines and plans that are refused, with exit code 2.
 import server/scenarios { CommandResult }
 import ../helpers { barge_plan }
-import ../main { coaster_slack, every_command, half_depth, run_on, sand_barge }
+import ../main { coaster_plan, coaster_slack, every_command, half_depth, run_on, sand_barge }
 
 fn refused(message: Str) -> CommandResult {
   CommandResult { exit_code: 2, stderr: "righting: {message}\n" }
@@ -60,6 +60,11 @@ test "a sounding outside its table is refused, by every command" with scenarios 
   expect run_on(barge_plan.replace("ballast 1.0", "ballast {metres}"), command) == refused(
     "the sounding of {metres} m is outside the table for ballast, which runs from 0 to 2.000 m"
   )
+}
+
+test "a plan that leaves out a tank is refused, by every command" with scenarios {
+  expect run_on(coaster_plan.replace("tank fuel-port", "# tank fuel-port"), each(every_command))
+    == refused("there's no sounding for fuel-port; write 0 if it's empty")
 }
 
 test "a bad percentage is refused by its line number, by every command" with scenarios {
