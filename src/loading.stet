@@ -8,8 +8,7 @@ import ./tanks { Reading, Sounding }
 pub type Tonnes = Decimal(3)
 
 // Cargo has to be somewhere near the ship. That catches a figure in the wrong unit, and keeps the
-// arithmetic's noise far below what limits.stet allows for. The height also catches most
-// weights that a space in a name has moved into its place, as in `cargo hold 1 80 3`.
+// arithmetic's noise far below what limits.stet allows for. cargo_line.stet says why 25 m.
 pub type CargoTonnes = Tonnes where it >= 0
 pub type Height = Metres where 0 <= it <= 25
 pub type Offset = Metres where -100 <= it <= 100

@@ -1,4 +1,6 @@
 // Reads and writes a loading plan, which has one statement on each line. README.md describes them.
+part cargo_line
+
 import unicode
 import ./curve { Degrees, last_angle }
 import ./limits { Figure, Limit, Measure }
@@ -113,71 +115,22 @@ fn Plan.has_sounding(self, tank: Str) -> Bool {
 }
 
 fn Plan.add(edit self, words: [Str]) {
-  // This comes before the words are counted, since a pasted space can leave a line a word short.
-  if words is ["cargo" | "opening", name, ..] { check_characters(name) }
-
   match words {
-    ["cargo", name, tonnes, height] => @cargo.push(parse_cargo(name, tonnes, height, "0"))
-    ["cargo", name, tonnes, height, offset] =>
-      @cargo.push(parse_cargo(name, tonnes, height, offset))
-    ["cargo", ..] => fail expected("`cargo NAME TONNES HEIGHT`, and perhaps an OFFSET")
+    ["cargo", ..] => @cargo.push(parse_cargo(words[1..]))
     ["tank", name, amount] => @add_sounding(name, amount)
     ["tank", _, _, "%"] => fail expected("the `%` straight after the number")
     ["tank", ..] => fail expected("`tank NAME SOUNDING`")
-    ["opening", name, height, offset] => @openings.push(parse_opening(@ship, name, height, offset))
-    ["opening", ..] => fail expected("`opening NAME HEIGHT OFFSET`, where the name is one word")
+    ["opening", ..] => @openings.push(parse_opening(@ship, words[1..]))
     ["limit", ..] => @limits.push(parse_limit(words[1..]))
     else => fail expected("`cargo`, `tank`, `opening` or `limit`")
   }
 }
 
-// A space that doesn't part the words would take the number after it into the name.
-fn check_characters(name: Str) {
-  for character in name.chars {
-    if character.is_space() or unicode.category(character) == :control {
-      code = Int(character).hex(4).upper_ascii()
-      fail Mistake {
-        message: "a name can't hold white space or a control character, and this has U+{code}",
-      }
-    }
-  }
-}
-
 // A number with too many places is refused, since rounding it could decide a verdict.
-fn number<D: Decimal>(word: Str) -> D {
-  D.read(word) else fail expected("a number with at most {D.places} decimal places, not `{word}`")
-}
+fn number<D: Decimal>(word: Str) -> D { D.read(word) else fail not_a_number<D>(word) }
 
-fn parse_cargo(name: Str, tonnes: Str, height: Str, offset: Str) -> Cargo {
-  // If the name was left out, this is the weight, and the line has no other sign of it.
-  if Tonnes.read(name) is not none {
-    fail Mistake { message: "a name can't be a number; write the cargo's name before `{name}`" }
-  }
-
-  Cargo {
-    name,
-    tonnes: CargoTonnes.of(number<Tonnes>(tonnes)) else fail expected("a weight of 0 or more"),
-    height: parse_cargo_height(height),
-    offset: Offset.of(number<Metres>(offset)) else fail expected("an offset from -100 to 100 m"),
-  }
-}
-
-// Three digits may be the rest of the weight, as in `cargo grain 1 000 3`.
-fn parse_cargo_height(word: Str) -> Height {
-  could_be_thousands = word.size >= 3 and word.bytes[..3].all(byte => byte.is_digit())
-  advice = if could_be_thousands { "; write thousands with no space" } else { "" }
-  height = {
-    Height.of(number<Metres>(word))
-      else fail expected("a height from 0 to 25 m; a cargo's name is one word")
-  } catch e {
-    fail Mistake { message: "{e.message}{advice}" }
-  }
-
-  if could_be_thousands {
-    fail Mistake { message: "a height can't begin with three digits{advice}" }
-  }
-
-  height
+fn not_a_number<D: Decimal>(word: Str) -> Mistake {
+  expected("a number with at most {D.places} decimal places, not `{word}`")
 }
 
 fn Plan.add_sounding(edit self, name: Str, amount: Str) {
@@ -208,7 +161,10 @@ fn parse_percentage(digits: Str) -> Percentage {
   )
 }
 
-fn parse_opening(ship: Ship, name: Str, height: Str, offset: Str) -> Opening {
+fn parse_opening(ship: Ship, words: [Str]) -> Opening {
+  if words.first() is some(first) { check_characters(first) }
+  [name, height, offset] =
+    words else fail expected("`opening NAME HEIGHT OFFSET`, where the name is one word")
   up = Height.of(number<Metres>(height)) else fail expected("a height from 0 to 25 m")
   (across, most) = (number<Metres>(offset), ship.half_breadth)
   if not (-most <= across <= most) {
