@@ -53,6 +53,12 @@ pub fn parse(text: Str) -> Plan {
     every limit in result.limits { limit.measure is not :flooding_angle }
   }
 
+  plan = parse_lines(text)
+  plan.check_is_complete()
+  plan
+}
+
+fn parse_lines(text: Str) -> Plan {
   var so_far: Plan? = none
   for index, line in text.trim_prefix("\u{feff}").lines() {
     (statement, comment) = line.cut('#')
@@ -72,22 +78,22 @@ pub fn parse(text: Str) -> Plan {
     }
   }
 
-  plan = so_far else fail Mistake { message: "the plan is empty" }
+  so_far else fail Mistake { message: "the plan is empty" }
+}
 
+fn Plan.check_is_complete(self) {
   // A tank that was forgotten could hide a free surface, so it isn't taken to be empty.
-  if plan.ship.tanks().first_where(tank => not plan.has_sounding(tank.name)) is some(tank) {
+  if @ship.tanks().first_where(tank => not @has_sounding(tank.name)) is some(tank) {
     fail Mistake { message: "there's no sounding for {tank.name}; write 0 if it's empty" }
   }
 
-  if plan.limits.is_empty() {
+  if @limits.is_empty() {
     fail Mistake { message: "there's no limit to judge the load by" }
   }
 
-  if plan.openings.is_empty() and plan.limits.any(limit => limit.measure is :flooding_angle) {
+  if @openings.is_empty() and @limits.any(limit => limit.measure is :flooding_angle) {
     fail Mistake { message: "there's a limit on flooding-angle, but no opening to flood by" }
   }
-
-  plan
 }
 
 // Some editors start a new line at each of these and some don't, so there's no telling whether what
