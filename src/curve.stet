@@ -1,6 +1,8 @@
 // A righting curve, worked out from how the hull floats at each angle. Either method can say that.
-import ./hull { Floating, Heel, Point }
+import ./hull { Floating, Point }
+import ./landmarks { Landmarks, ends_by, landmarks_in, search }
 import ./openings { Opening }
+import ./samples { Sample, sample }
 
 // The strips are of no use as the heel nears 90 degrees, so the curve stops short of that.
 pub const last_angle = 80
@@ -10,14 +12,6 @@ pub type Angle = F64 where 0.0 <= it <= F64(last_angle)
 // The ship with all that she carries. `gravity` has been raised to allow for free surfaces.
 pub data Weight { volume: F64, gravity: Point }
 
-pub data Sample {
-  angle: Angle,     // in degrees
-  lever: F64,       // GZ, in metres
-  separation: F64,  // how far the centre of gravity is above that of buoyancy, measured plumb
-  buoyancy: Point,  // in the ship's own axes
-  waterline: F64,
-}
-
 pub type Curve {
   pub readonly draft: F64,
   pub readonly gm: F64,
@@ -26,14 +20,6 @@ pub type Curve {
   pub readonly flooding: Flooding?,         // none if every opening is dry
   whole_degrees: List<Sample>,
 } where whole_degrees.size == last_angle + 1
-
-// Where a search leaves a doubt, these have the less favourable end of it.
-pub data Landmarks {
-  list: F64,             // the angle that she rests at, which may be a loll
-  max_lever: F64,        // the largest from there to the vanishing angle
-  peak_angle: F64,       // the first angle that has that lever
-  vanishing_angle: F64,  // where the lever is next lost, or else the curve's last angle
-}
 
 // Where the first opening reaches the water.
 pub data Flooding {
@@ -166,43 +152,6 @@ fn metacentre(upright: Floating, volume: F64) -> F64 {
   upright.buoyancy.z + upright.waterplane_inertia / volume
 }
 
-fn sample(gravity: Point, angle: F64, floating: Floating) -> Sample {
-  heel = Heel(angle)
-  (g, b) = (heel.to_water(gravity), heel.to_water(floating.buoyancy))
-  Sample {
-    angle,
-    lever: b.y - g.y,
-    separation: g.z - b.z,
-    buoyancy: floating.buoyancy,
-    waterline: floating.waterline,
-  }
-}
-
-// Levers that are closer than this, in metres, may differ only by the arithmetic's noise.
-const lever_noise = 1e-9
-
-// The search halves a degree this many times, which comes to just under a thousandth.
-const halvings = 10
-
-// Where the lever could cross zero and come back, it goes on until that would be within the noise.
-const most_halvings = 18
-
-fn Sample.rights_her(self) -> Bool { @lever > lever_noise }
-
-// Says that no point comes after one where she has lost her lever.
-spec fn ends_by_loss(points: [Sample]) -> Bool {
-  every later in 0..points.size - 1 {
-    every earlier in 0..later {
-      if points[earlier].lever > lever_noise { points[later].lever > lever_noise }
-    }
-  }
-}
-
-// Says that no point is beyond the angle `last`.
-spec fn ends_by(points: [Sample], last: F64) -> Bool {
-  every point in points { point.angle <= last }
-}
-
 // Searches again with the curve ending at the flooding angle, since a lower hump may now be its
 // peak. It starts from the first search's points, so that a loss of the lever that was found stays
 // found.
@@ -226,123 +175,4 @@ fn cut_off<E>(
   end = sample(gravity, angle, float_at(angle))
   dry = search(points.filter(point => point.angle < angle) + [end], gravity, float_at)
   Flooding { angle, separation: end.separation, landmarks: landmarks_in(dry) }
-}
-
-// Adds points until the landmarks can be read from them.
-fn search<E>(
-  start: [Sample],
-  gravity: Point,
-  float_at: fn(F64) -> Floating fails E,
-) -> List<Sample> {
-  claim if succeeds { ends_by_loss(result) }
-  claim if succeeds {
-    every last: F64 {
-      if ends_by(start, last) { ends_by(result, last) }
-    }
-  }
-
-  // A closer look can find an earlier loss, and then the peak before that has still to be found.
-  var points = until_lost(start)
-  loop {
-    invariant every last: F64 {
-      if ends_by(start, last) { ends_by(points, last) }
-    }
-
-    closer = look_closer(points, gravity, float_at)
-    if closer.size == points.size { return points }
-    points = until_lost(closer)
-  }
-}
-
-// Keeps the points up to the first at which she has lost her lever, and that one too.
-fn until_lost(points: [Sample]) -> List<Sample> {
-  righted = points.find_where(point => point.rights_her()) else return points
-  lost = points[righted..].find_where(point => not point.rights_her()) else return points
-  points[..righted + lost + 1]
-}
-
-// By now, each landmark is between two points that are all but together.
-fn landmarks_in(points: [Sample]) -> Landmarks? {
-  // **No lever beyond the vanishing angle helps a load,** since there's none here to read.
-  proved require ends_by_loss(points)
-
-  rest = try points.first_where(point => point.rights_her())
-  last_held = try points.last_where(point => point.rights_her())
-  max_lever = largest_lever(points)
-  peak = points.find_where(point => point.lever >= max_lever - lever_noise)
-    else panic("the highest point is one")
-  Landmarks {
-    list: rest.angle,
-    max_lever,
-    peak_angle: points[max(peak - 1, 0)].angle,
-    vanishing_angle: last_held.angle,
-  }
-}
-
-fn largest_lever(points: [Sample]) -> F64 {
-  points.map(point => point.lever).max() else panic("a curve has points")
-}
-
-// Adds a point halfway along each stretch where the curve could cross zero or reach its peak.
-fn look_closer<E>(
-  points: [Sample],
-  gravity: Point,
-  float_at: fn(F64) -> Floating fails E,
-) -> List<Sample> {
-  claim if succeeds {
-    every last: F64 {
-      if ends_by(points, last) { ends_by(result, last) }
-    }
-  }
-
-  highest = max(largest_lever(points), lever_noise)
-  var closer = List<Sample>()
-  for index, from in points {
-    invariant every last: F64 {
-      if ends_by(points, last) { ends_by(closer, last) }
-    }
-
-    closer.push(from)
-    to = points.get(index + 1) else break
-    stray = min(most_stray(from.angle, to.angle), most_stray_by_travel(from, to))
-    (low, high) = (min(from.lever, to.lever) - stray, max(from.lever, to.lever) + stray)
-    could_cross = low <= lever_noise < high
-    could_peak = high >= highest - lever_noise
-    could_cross_back = could_cross and from.rights_her() == to.rights_her()
-    narrowest = 0.5.powi(if could_cross_back { most_halvings } else { halvings })
-    if (could_cross or could_peak) and to.angle - from.angle > narrowest {
-      halfway = (from.angle + to.angle) / 2.0
-      prove halfway <= to.angle
-      closer.push(sample(gravity, halfway, float_at(halfway)))
-    }
-  }
-
-  closer
-}
-
-// How far a lever can stray, in metres, from the straight line between two angles. These figures
-// come from the hulls, and curve.tests holds every ship to them.
-fn most_stray(from_degrees: F64, to_degrees: F64) -> F64 {
-  width = (to_degrees - from_degrees).to_radians()
-
-  // The curve bends most where a bilge comes out or the deck goes under, and the smaller the heel,
-  // the more sharply. The light barge comes to 17 over the heel. From upright, there's no bound.
-  bend = 25.0 / from_degrees.to_radians()
-
-  // Its slope jumps where a flat side lies along the water. The coaster's jumps by up to 0.04.
-  jump = 0.05
-
-  bend * width * width / 8.0 + jump * width / 4.0
-}
-
-// Another such bound, for any hull. The centre of buoyancy only ever moves toward the low side, and
-// if it kept still the curve would be a sine. It hardly moves when she's nearly awash, so this
-// saves searching all of a curve that lies along zero.
-fn most_stray_by_travel(from: Sample, to: Sample) -> F64 {
-  width = (to.angle - from.angle).to_radians()
-  travel = (to.buoyancy.y - from.buoyancy.y).abs() + (to.buoyancy.z - from.buoyancy.z).abs()
-  amplitude = from.lever.abs() + from.separation.abs()
-
-  // Its path is a slight arc, which is well under twice as long as the straight way.
-  2.0 * travel + amplitude * width * width / 8.0
 }
