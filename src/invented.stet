@@ -30,11 +30,11 @@ pub fn load(given: Plan, seed: Int, number: Int) -> Plan {
     offset: if rng.chance(0.5) { 0 } else { Metres.units(rng.between(-2000, 2000)) },
   }
 
-  soundings = given.ship.tanks().map(tank => Sounding(tank, sounding(tank, edit rng)))
+  soundings = given.ship.tanks().map(tank => Sounding(tank, draw_metres(tank, edit rng)))
   Plan { ..given, cargo: [hold, deck], soundings }
 }
 
-fn sounding(tank: Tank, edit rng: Rng) -> Metres {
+fn draw_metres(tank: Tank, edit rng: Rng) -> Metres {
   match rng.below(4) {
     0 => 0
     1 => tank.depth

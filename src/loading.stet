@@ -75,15 +75,16 @@ fn cargo_item(cargo: Cargo) -> Item {
 fn tank_item(reading: Reading) -> Item {
   claim identical(
     result.free_surface_moment,
-    reading.contents.surface_inertia * reading.tank.density,
+    reading.contents.surface_inertia * reading.sounding.tank.density,
   )
-  claim if 0 < reading.sounding < reading.tank.depth { result.free_surface_moment >= 0.0004 }
+  claim if reading.sounding.is_slack() { result.free_surface_moment >= 0.0004 }
 
+  Sounding { tank, metres } = reading.sounding
   Item {
-    name: "{reading.tank.name} at {reading.sounding} m",
-    tonnes: reading.contents.volume * reading.tank.density,
+    name: "{tank.name} at {metres} m",
+    tonnes: reading.contents.volume * tank.density,
     centre: reading.contents.centre,
-    free_surface_moment: reading.contents.surface_inertia * reading.tank.density,
+    free_surface_moment: reading.contents.surface_inertia * tank.density,
   }
 }
 

@@ -175,7 +175,7 @@ fn main() -> u8 {
       plan.Mistake(mistake) => complain(:refused, mistake.message)
       tanks.OutsideTable(outside) => complain(
         :refused,
-        "the sounding of {outside.sounding} m is outside the table for {outside.tank}, which runs from 0 to {outside.depth} m",
+        "the sounding of {outside.metres} m is outside the table for {outside.tank}, which runs from 0 to {outside.depth} m",
       )
       tanks.WrongAnswer(wrong) =>
         complain(:wrong_rust, "the older module's table for {wrong.tank} {wrong.fault.description}")

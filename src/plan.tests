@@ -6,7 +6,7 @@ fn refusal(text: Str) -> Text {
   _ = parse(text) catch e {
     return match e {
       Mistake(mistake) => mistake.message
-      tanks.OutsideTable(outside) => "{outside.sounding} is outside {outside.tank}"
+      tanks.OutsideTable(outside) => "{outside.metres} is outside {outside.tank}"
       tanks.WrongAnswer(_) => panic("the real tables pass their checks")
     }
   }

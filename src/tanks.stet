@@ -8,40 +8,41 @@ import ./ships { Metres, Ship, Span, Tank }
 pub type Sounding { pub readonly tank: Tank, pub readonly metres: Metres }
   claim 0 <= @metres <= @tank.depth
 
-pub spec fn Sounding.is_slack(self) -> Bool { 0 < @metres < @tank.depth }
+pub fn Sounding.is_slack(self) -> Bool {
+  // The checks and their claims both go by this, so it has a claim of its own.
+  claim result == (@metres != 0 and @metres != @tank.depth)
 
-pub data OutsideTable { tank: Text, sounding: Metres, depth: Metres }
+  0 < @metres < @tank.depth
+}
+
+pub data OutsideTable { tank: Text, metres: Metres, depth: Metres }
 
 pub fn Sounding.new(tank: Tank, metres: Metres) -> Sounding {
   claim (fails OutsideTable) == (metres < 0 or metres > tank.depth)
   claim if succeeds { result.metres == metres and identical(result.tank, tank) }
 
   if not (0 <= metres <= tank.depth) {
-    fail OutsideTable { tank: tank.name, sounding: metres, depth: tank.depth }
+    fail OutsideTable { tank: tank.name, metres, depth: tank.depth }
   }
 
   Sounding { tank, metres }
 }
 
-pub type Reading {
-  pub readonly tank: Tank,
-  pub readonly sounding: Metres,
-  pub readonly contents: Contents,
-}
-  claim 0 <= @sounding <= @tank.depth
-  claim fault_in(@contents, @tank, @sounding) is none
+pub type Reading { pub readonly sounding: Sounding, pub readonly contents: Contents }
+  claim fault_in(@contents, @sounding) is none
   // **An answer that's further from the tank's shape than the owner allows is never used.**
-  claim is_close_to_shape(@contents, @tank, @sounding)
+  claim is_close_to_shape(@contents, @sounding)
   // No tank takes weight off the ship, and no free surface steadies her or goes uncounted.
   claim @contents.volume >= 0.0 and @contents.surface_inertia >= 0.0
-  claim if 0 < @sounding < @tank.depth { @contents.surface_inertia >= 0.001 }
+  claim if @sounding.is_slack() { @contents.surface_inertia >= 0.001 }
 
-spec fn is_close_to_shape(contents: Contents, tank: Tank, sounding: Metres) -> Bool {
-  (exact, full) = (by_shape(tank, sounding), by_shape(tank, tank.depth))
+spec fn is_close_to_shape(contents: Contents, sounding: Sounding) -> Bool {
+  Sounding { tank, metres } = sounding
+  (exact, full) = (by_shape(tank, metres), by_shape(tank, tank.depth))
   (contents.volume - exact.volume).abs() <= 0.005 * full.volume
     and (contents.centre.y - exact.centre.y).abs() <= 0.005
     and (contents.centre.z - exact.centre.z).abs() <= 0.005
-    and if 0 < sounding < tank.depth {
+    and if sounding.is_slack() {
       (contents.surface_inertia - exact.surface_inertia).abs() <= 0.005 * full.surface_inertia
     }
 }
@@ -56,9 +57,7 @@ pub table Fault | description: Str {
 }
 
 pub fn Reading.take_at(ship: Ship, sounding: Sounding) -> Reading {
-  claim if succeeds {
-    result.sounding == sounding.metres and identical(result.tank, sounding.tank)
-  }
+  claim if succeeds { identical(result.sounding, sounding) }
 
   // The contents are Rust's answer for this very tank and sounding.
   claim if succeeds {
@@ -73,13 +72,13 @@ pub fn Reading.take_at(ship: Ship, sounding: Sounding) -> Reading {
   Sounding { tank, metres } = sounding
   contents = Older.tank_contents(ship.name, tank.name, metres.units)
     else fail WrongAnswer { tank: tank.name, fault: :no_answer }
-  if fault_in(contents, tank, metres) is some(fault) { fail WrongAnswer { tank: tank.name, fault } }
+  if fault_in(contents, sounding) is some(fault) { fail WrongAnswer { tank: tank.name, fault } }
 
-  Reading { tank, sounding: metres, contents }
+  Reading { sounding, contents }
 }
 
-fn fault_in(contents: Contents, tank: Tank, sounding: Metres) -> Fault? {
-  fault_by_boxes(contents, tank, sounding) else fault_by_shape(contents, tank, sounding)
+fn fault_in(contents: Contents, sounding: Sounding) -> Fault? {
+  fault_by_boxes(contents, sounding) else fault_by_shape(contents, sounding)
 }
 
 // The tables are written to three places.
@@ -92,9 +91,10 @@ fn is_between(value: F64, one: F64, other: F64) -> Bool {
 
 // Each figure has to lie between those of two boxes: one as broad as the tank's bottom, and one as
 // broad as its top.
-fn fault_by_boxes(contents: Contents, tank: Tank, sounding: Metres) -> Fault? {
+fn fault_by_boxes(contents: Contents, sounding: Sounding) -> Fault? {
   Contents { volume, centre, surface_inertia } = contents
-  level = F64(sounding)
+  Sounding { tank, metres } = sounding
+  level = F64(metres)
   side_area = tank.length * level
   volume_fits =
     is_between(volume, side_area * tank.bottom.breadth(), side_area * tank.top.breadth())
@@ -105,7 +105,7 @@ fn fault_by_boxes(contents: Contents, tank: Tank, sounding: Metres) -> Fault? {
   if not is_between(centre.z - tank.floor, level / 2.0, highest) { return :centre }
   if not is_between(centre.y, tank.bottom.middle(), tank.top.middle()) { return :centre }
 
-  surface_fits = if 0 < sounding < tank.depth {
+  surface_fits = if sounding.is_slack() {
     surface_inertia >= table_rounding
       and is_between(surface_inertia, inertia(tank, tank.bottom), inertia(tank, tank.top))
   } else {
@@ -119,22 +119,23 @@ fn fault_by_boxes(contents: Contents, tank: Tank, sounding: Metres) -> Fault? {
 const share_allowed = 0.005   // of the full tank's volume, or of the inertia of its top
 const metres_allowed = 0.005  // for the centre, each way
 
-fn fault_by_shape(contents: Contents, tank: Tank, sounding: Metres) -> Fault? {
+fn fault_by_shape(contents: Contents, sounding: Sounding) -> Fault? {
   Contents { volume, centre, surface_inertia } = contents
-  (exact, full) = (by_shape(tank, sounding), by_shape(tank, tank.depth))
+  Sounding { tank, metres } = sounding
+  (exact, full) = (by_shape(tank, metres), by_shape(tank, tank.depth))
   if not volume.is_near(exact.volume, share_allowed * full.volume) { return :volume }
   if not centre.z.is_near(exact.centre.z, metres_allowed) { return :centre }
   if not centre.y.is_near(exact.centre.y, metres_allowed) { return :centre }
 
   surface_fits =
     surface_inertia.is_near(exact.surface_inertia, share_allowed * full.surface_inertia)
-  if 0 < sounding < tank.depth and not surface_fits { :surface } else { none }
+  if sounding.is_slack() and not surface_fits { :surface } else { none }
 }
 
 // What the tank holds by its own dimensions. The inertia is the surface's, whether or not it's
 // free.
-fn by_shape(tank: Tank, sounding: Metres) -> Contents {
-  level = F64(sounding)
+fn by_shape(tank: Tank, metres: Metres) -> Contents {
+  level = F64(metres)
   surface = span_at(tank, level)
   (below, above) = (tank.bottom.breadth(), surface.breadth())
 

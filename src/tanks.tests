@@ -2,16 +2,16 @@ import ./helpers { tank_named }
 import ./hull { Point }
 import ./polygon
 
-fn read_barge(sounding: Metres) -> Reading {
-  Reading.take_at(:barge, Sounding(Ship.barge.tanks()[0], sounding))
+fn read_barge(metres: Metres) -> Reading {
+  Reading.take_at(:barge, Sounding(Ship.barge.tanks()[0], metres))
 }
 
 test "a sounding outside the table is refused, by Rust as well" {
   ship = each(Ship.all)
   for tank in ship.tanks() {
-    for sounding in [Metres.units(-1), tank.depth + 0.001] {
-      expect Sounding(tank, sounding) fails OutsideTable { .. }
-      expect Older.tank_contents(ship.name, tank.name, sounding.units) is none
+    for metres in [Metres.units(-1), tank.depth + 0.001] {
+      expect Sounding(tank, metres) fails OutsideTable { .. }
+      expect Older.tank_contents(ship.name, tank.name, metres.units) is none
     }
   }
 }
@@ -79,7 +79,7 @@ fn fault_when_out(tank: Tank, millimetres: Int, quantity: Quantity, times: F64) 
     :inertia => answer.surface_inertia += times * full.surface_inertia / 200.0
   }
 
-  fault_in(answer, tank, Metres.units(millimetres))
+  fault_in(answer, Sounding(tank, Metres.units(millimetres)))
 }
 
 test "at any sounding of any tank, a figure that's further from its shape than allowed is caught" {
@@ -110,9 +110,9 @@ const half_full = Contents {
 }
 
 // `answer_next` sets the operation's next result, so these tests don't run the Rust.
-fn expect_fault(answer: Contents?, sounding: Metres, expected: Fault) {
+fn expect_fault(answer: Contents?, metres: Metres, expected: Fault) {
   Older.tank_contents.answer_next(answer)
-  _ = read_barge(sounding) catch WrongAnswer(wrong) {
+  _ = read_barge(metres) catch WrongAnswer(wrong) {
     expect wrong == WrongAnswer { tank: "ballast", fault: expected }
     return
   }
@@ -138,7 +138,7 @@ test "a wrong free surface is caught" {
 
 test "a free surface that's too small to count is caught, however narrow the tank's bottom" {
   vee = Tank { ..Ship.barge.tanks()[0], bottom: Span { from: 0.0, to: 0.0 } }
-  expect fault_in(Contents { ..half_full, surface_inertia: 1e-300 }, vee, 1) == :surface
+  expect fault_in(Contents { ..half_full, surface_inertia: 1e-300 }, Sounding(vee, 1)) == :surface
 }
 
 test "a free surface in a full tank is caught" {
@@ -165,10 +165,10 @@ test "the boxes accept a tapered tank's answer just inside each bound, and catch
     (Contents { ..fair, surface_inertia: 4.437 + past }, Fault.surface),
   )
 
-  expect fault_by_boxes(answer, fuel, 2) == if is_caught { some(fault) } else { none }
+  expect fault_by_boxes(answer, Sounding(fuel, 2)) == if is_caught { some(fault) } else { none }
 
   // All of these are too far from the tank's shape.
-  expect fault_in(answer, fuel, 2) == fault
+  expect fault_in(answer, Sounding(fuel, 2)) == fault
 }
 
 test "a missing answer isn't blamed on the sounding" { expect_fault(none, 1, :no_answer) }
