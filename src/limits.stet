@@ -41,6 +41,10 @@ pub data Limit { measure: Measure, bound: Figure }
 
 pub fn Limit.words(self) -> Text { "{@measure.words()} {@measure.sign()} {@bound}" }
 
+// The margins that the claims promise. They're in ten-thousandths, which are a Figure's units.
+pub const half_a_millionth = 0.005
+pub const two_millionths = 0.02
+
 // Says that a value is on the safe side of a limit, by `margin` ten-thousandths or more.
 pub spec fn clears(value: F64, limit: Limit, margin: F64) -> Bool {
   if limit.measure is :draft | :list {
@@ -108,9 +112,11 @@ pub type Finding {
   pub readonly is_met: Bool,
 }
   // **No pass through rounding.** The unrounded value clears the limit by half a millionth.
-  claim if @is_met { @value is some(value) and clears(value, @limit, 0.005) }
+  claim if @is_met {
+    @value is some(value) and clears(value, @limit, half_a_millionth)
+  }
   // Caution costs a load no more than two millionths.
-  claim if @value is some(value) and clears(value, @limit, 0.02) { @is_met }
+  claim if @value is some(value) and clears(value, @limit, two_millionths) { @is_met }
   // The report never shows a good figure for a limit that's missed, or a bad one for one that's
   // met.
   claim @is_met == (@figure is some(figure) and keeps_to(figure, @limit))

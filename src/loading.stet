@@ -22,9 +22,13 @@ pub type Loading { pub readonly ship: Ship, pub readonly items: List<Item> }
   // No free surface offsets another.
   claim every item in @items { item.free_surface_moment >= 0.0 }
 
-// The bound is below the least that a slack tank can give, and keeps a proof clear of underflow.
+// Every slack tank has at least this free surface moment, which keeps a proof clear of underflow.
+// It's the least inertia times the least density, less some room for rounding.
+const least_moment = 0.0004
+claim 0.0 < least_moment < tanks.least_inertia * ships.least_density
+
 pub spec fn Loading.has_free_surface(self) -> Bool {
-  any item in @items { item.free_surface_moment >= 0.0004 }
+  any item in @items { item.free_surface_moment >= least_moment }
 }
 
 pub fn weigh(ship: Ship, cargo: [Cargo], soundings: [Sounding]) -> Loading {
@@ -58,7 +62,9 @@ pub fn weigh(ship: Ship, cargo: [Cargo], soundings: [Sounding]) -> Loading {
   var items = [light] + cargo.map(cargo_item)
   for at, sounding in soundings {
     invariant every i in 0..at {
-      if soundings[i].is_slack() { items[1 + cargo.size + i].free_surface_moment >= 0.0004 }
+      if soundings[i].is_slack() {
+        items[1 + cargo.size + i].free_surface_moment >= least_moment
+      }
     }
 
     items.push(tank_item(Reading.take_at(ship, sounding)))
@@ -77,7 +83,7 @@ fn tank_item(reading: Reading) -> Item {
     result.free_surface_moment,
     reading.contents.surface_inertia * reading.sounding.tank.density,
   )
-  claim if reading.sounding.is_slack() { result.free_surface_moment >= 0.0004 }
+  claim if reading.sounding.is_slack() { result.free_surface_moment >= least_moment }
 
   Sounding { tank, metres } = reading.sounding
   Item {
@@ -103,14 +109,20 @@ pub fn Loading.total(self) -> Item {
 // Liquid that's free to run to the low side acts as if the centre of gravity were this much higher.
 pub fn Item.free_surface_correction(self) -> F64 { @free_surface_moment / @tonnes }
 
+// Under a far greater weight, which would sink either ship, or at a far greater height, a free
+// surface's rise could be too small for a float to hold.
+const most_tonnes = 10_000.0
+const most_height = 1000.0
+
 pub fn Loading.weight(self) -> Weight {
   spec solid = @total()
   claim identical(result.gravity.z, solid.centre.z + solid.free_surface_moment / solid.tonnes)
 
-  // **A free surface always counts against me.** Under a far greater weight, which would sink
-  // either ship, the rise could be too small for a float to hold.
+  // **A free surface always counts against me.**
   claim not (result.gravity.z < solid.centre.z)
-  claim if @has_free_surface() and solid.tonnes <= 10_000.0 and solid.centre.z.abs() <= 1000.0 {
+  claim if @has_free_surface()
+      and solid.tonnes <= most_tonnes
+      and solid.centre.z.abs() <= most_height {
     result.gravity.z > solid.centre.z
   }
 
@@ -122,14 +134,17 @@ pub fn Loading.weight(self) -> Weight {
   }
 }
 
+// In metres. It's a little under least_moment / most_tonnes.
+const least_rise = 3e-8
+
 proof fn is_raised(height: F64, moment: F64, tonnes: F64) {
-  claim if moment >= 0.0004 and 0.0 < tonnes <= 10_000.0 and height.abs() <= 1000.0 {
+  claim if moment >= least_moment and 0.0 < tonnes <= most_tonnes and height.abs() <= most_height {
     height + moment / tonnes > height
   }
 
-  if moment >= 0.0004 and 0.0 < tonnes <= 10_000.0 and height.abs() <= 1000.0 {
-    prove moment / tonnes >= 0.0004 / 10_000.0
-    prove height + moment / tonnes >= height + 3e-8
-    prove height + 3e-8 > height
+  if moment >= least_moment and 0.0 < tonnes <= most_tonnes and height.abs() <= most_height {
+    prove moment / tonnes >= least_moment / most_tonnes
+    prove height + moment / tonnes >= height + least_rise
+    prove height + least_rise > height
   }
 }

@@ -10,7 +10,8 @@ pub table Ship | light_tonnes: F64 | light_height: F64 | half_breadth: Metres | 
 }
 
 // Densities are in tonnes to the cubic metre. The range only has to hold the liquids below.
-pub type Density = F64 where 0.5 <= it <= 2.0
+pub type Density = F64 where least_density <= it <= 2.0
+pub const least_density = 0.5
 pub const sea_water = 1.025
 const fresh_water = 1.0
 const diesel = 0.85

@@ -35,7 +35,11 @@ pub spec fn has_fair_verdict(found: Study, wanted: [Limit]) -> Bool {
 }
 
 spec fn is_fair(passes: Bool, righting: Curve?, wanted: [Limit]) -> Bool {
-  if passes { clears_all(righting, wanted, 0.005) } else { not clears_all(righting, wanted, 0.02) }
+  if passes {
+    clears_all(righting, wanted, limits.half_a_millionth)
+  } else {
+    not clears_all(righting, wanted, limits.two_millionths)
+  }
 }
 
 pub fn run(given: Plan, strips: StripCount = usual_strips) -> Study {

@@ -28,22 +28,28 @@ pub fn Sounding.new(tank: Tank, metres: Metres) -> Sounding {
   Sounding { tank, metres }
 }
 
+// The least inertia that's claimed for a slack tank's surface, in m^4.
+pub const least_inertia = 0.001
+
 pub type Reading { pub readonly sounding: Sounding, pub readonly contents: Contents }
   claim fault_in(@contents, @sounding) is none
   // **An answer that's further from the tank's shape than the owner allows is never used.**
   claim is_close_to_shape(@contents, @sounding)
   // No tank takes weight off the ship, and no free surface steadies her or goes uncounted.
   claim @contents.volume >= 0.0 and @contents.surface_inertia >= 0.0
-  claim if @sounding.is_slack() { @contents.surface_inertia >= 0.001 }
+  claim if @sounding.is_slack() { @contents.surface_inertia >= least_inertia }
 
+// `fault_by_shape` is checked against this, so keep the two apart, and their numbers too.
 spec fn is_close_to_shape(contents: Contents, sounding: Sounding) -> Bool {
+  (half_a_percent, five_millimetres) = (0.005, 0.005)
   Sounding { tank, metres } = sounding
   (exact, full) = (by_shape(tank, metres), by_shape(tank, tank.depth))
-  (contents.volume - exact.volume).abs() <= 0.005 * full.volume
-    and (contents.centre.y - exact.centre.y).abs() <= 0.005
-    and (contents.centre.z - exact.centre.z).abs() <= 0.005
+  (contents.volume - exact.volume).abs() <= half_a_percent * full.volume
+    and (contents.centre.y - exact.centre.y).abs() <= five_millimetres
+    and (contents.centre.z - exact.centre.z).abs() <= five_millimetres
     and if sounding.is_slack() {
-      (contents.surface_inertia - exact.surface_inertia).abs() <= 0.005 * full.surface_inertia
+      (contents.surface_inertia - exact.surface_inertia).abs()
+        <= half_a_percent * full.surface_inertia
     }
 }
 
