@@ -63,9 +63,17 @@ table Exit    | code: u8 {
 
 data Answer { text: Text, exit: Exit }
 
+// The exit codes that README.md promises for a verdict.
+spec fn is_code_for(code: u8, verdict: Verdict) -> Bool {
+  match verdict {
+    :pass => code == 0
+    :miss => code == 1
+    :only_clipping_passes | :only_strips_pass => code == 3
+  }
+}
+
 fn exit_for(verdict: Verdict) -> Exit {
-  claim (result.code == 0) == (verdict == :pass)
-  claim (result.code == 3) == (verdict is :only_clipping_passes | :only_strips_pass)
+  claim is_code_for(result.code, verdict)
 
   match verdict {
     :pass => :ok
@@ -111,15 +119,6 @@ fn answer(command: Command) -> Answer {
 
 fn complain(exit: Exit, message: Str) -> u8 {
   io.report(exit.code, "righting: {system.unquoted_line(message)}")
-}
-
-// The exit codes that README.md promises for a verdict.
-spec fn is_code_for(code: u8, verdict: Verdict) -> Bool {
-  match verdict {
-    :pass => code == 0
-    :miss => code == 1
-    :only_clipping_passes | :only_strips_pass => code == 3
-  }
 }
 
 // Says that this plan was read from this file.
