@@ -16,37 +16,33 @@
 13. No white space, after a cargo's name or between its weight's thousands, ever makes it lighter than I wrote.
 
 ## Other rules that a user would notice
-- Only the plan's own limits count. A heavy list doesn't fail a plan that has no limit on list.
-- She's held on an even keel. A plan gives no fore-and-aft positions, and each report of a load says so.
-- A load that's exactly on a limit misses it.
-- A split verdict is no pass. The report gives both methods' answers.
-- A ship that sinks or capsizes meets no limit, not even one on draft alone.
-- The curve is for the side that she lists to, or starboard if the load is centred to within a millionth of a metre. Any negative lever counts against an area.
-- The hull has no superstructure, and is watertight but for the plan's openings. The curve is that of the watertight hull, even beyond the flooding angle. The sea is 1.025 t/m³, ballast is sea water, fuel is 0.85 t/m³ and fresh water 1.0.
-- She sinks unless her upright draft is a millionth of a metre below the deck.
-- The free surface correction raises the centre of gravity by the upright free surface moments, at every heel, even where the liquid would shift further. A tank is slack unless its sounding is exactly 0 or the top of its table.
-- The tanks have no frames or pipes to allow for. For a tank that's given in metres, only the answer for that sounding is checked, so a wrong row goes unnoticed until it's affected. An empty tank's centre is the middle of its floor.
+### Reading a plan
 - `compare` and `invent` refuse any plan that `check` would, even though they replace its cargo and soundings.
-- Every tank needs one sounding or percentage, since a forgotten tank could hide a free surface. A plan with no limit is refused, so that it can't pass by default.
-- A percentage is a share of the volume that the tank's table gives when full, from 0 to 100 with at most three decimal places. Its number is read like any other in a plan, so zeros at the end don't count as places.
-- To find the sounding that's nearest to a percentage, the table's volumes are taken to the millilitre.
-- For a percentage, all three commands check every millimetre of that tank's table as they read its line. A table whose volume doesn't rise at each one is an impossible answer.
-- Lines end with LF or CR LF. A comment that goes on past any other line break is refused, since it could hide a statement.
-- Spaces, tabs, form feeds and carriage returns part a line's words. The control characters that a name can't hold are Unicode's category Cc, so a format character such as the zero-width space, U+200B, is allowed in one.
-- Weights and lengths may have three decimal places, and limits four. More are refused, and never rounded.
-- A cargo's name counts as a number if it has a weight's form, with any sign or exponent, as `-5` and `1e3` do. One with too many places for a weight, such as `1.2345`, or too large for one, is a name.
+- Lines end with LF or CR LF, and spaces, tabs, form feeds and carriage returns part their words. A comment that goes on past any other line break is refused.
+- Weights, lengths and percentages may have three decimal places, and limits four, not counting zeros at the end. More are refused, and never rounded. A `%` comes straight after its number, and every range includes its ends.
+- Neither a cargo's name nor an opening's can hold Unicode white space or a control character (category Cc, so the zero-width space U+200B is allowed). The message gives the first one's code, as in `U+00A0`.
+- A cargo's name counts as a number if it has a weight's form, with any sign or exponent, as `-5` and `1e3` do. One with too many places for a weight, or too large for one, is a name. An opening's name is one word, and may be a number or repeat.
 - Cargo can't weigh less than nothing, and is within 100 m of the centreline.
-- In the table of limits, a figure is moved a millionth against the load and then rounded against it, so a draft of exactly 2.5 m shows as 2.5001. The rest of a report rounds to the nearest.
-- `max-gz` and `peak-angle` count only the levers from the angle that she rests at to her flooding angle or her vanishing angle, whichever comes first, however briefly the lever is lost there. A lever of a billionth of a metre or less counts as lost. Each method goes by its own curve. The printed curve, `gz` and `area` give what's at the angles named, even beyond the vanishing angle.
+- A percentage is a share of the volume that the tank's table gives when full. The nearest sounding goes by the table's volumes, taken to the millilitre, and is the deeper of two that are equally near.
+
+### Checking Rust's answers
+- A tank's volume, centre and free surface also have to lie between those of two boxes, as broad as its bottom and its top, and only a slack tank has a free surface. The tanks have no frames or pipes, and an empty one's centre is the middle of its floor.
+- For a tank that's given in metres, only the answer for that sounding is checked. For a percentage, all three commands check every millimetre of the table as they read its line, and the volume has to rise at each one.
+- The strips' waterline, centre of buoyancy and upright waterplane have to be possible for a hull of that size.
+
+### The curve and its limits
+- The hull has no superstructure, and the curve is that of the watertight hull, even beyond the flooding angle. The sea is 1.025 t/m³, ballast is sea water, fuel is 0.85 t/m³ and fresh water 1.0.
+- She sinks unless her upright draft is a millionth of a metre below the deck. She capsizes if no angle up to 80° has a positive lever. She floods at rest if her flooding angle is no more than the angle that she rests at, each as it was found. In each case no limit has a figure.
+- The curve is for the side that she lists to, or starboard if the load is centred to within a millionth of a metre.
+- A lever of a billionth of a metre or less counts as lost. One that lasts to 80° is taken to vanish there, and a limit of 80° or more on the peak, vanishing or flooding angle is refused.
+- The printed curve, `gz` and `area` give what's at the angles named, even beyond the vanishing angle. Any negative lever counts against an area.
 - The list, peak and vanishing angles are found to a few thousandths of a degree, erring against the load. So `list <= 0` is never met, and a flat peak is placed where the lever first comes within a billionth of a metre of its largest.
-- The curve ends at 80°, where the strips are still usable. A lever that lasts that far is taken to vanish there, and a limit of 80° or more on the peak, vanishing or flooding angle is refused. She capsizes if no angle up to there has a positive lever.
+- An opening's angle is measured from upright, by each method's own waterlines, and is 0 if it's already under. A ship that capsizes still has her angles.
+- An opening's angle is found to a millionth of a degree, erring against the load, so one that touches at exactly 45° has flooded her by 45°. Being within a hundred-billionth of a metre of the water counts as touching, so a graze can be a few ten-thousandths of a degree early.
+- Unless she floods at rest, openings don't change `draft`, `list`, `gm` or `vanishing-angle`. If they're all dry at 80°, they cut off no lever, even the one there.
+
+### The reports
+- In the table of limits, a figure is moved a millionth against the load and then rounded against it, so a draft of exactly 2.5 m shows as 2.5001. The rest of a report rounds to the nearest.
 - Curves that part are reported by `check` at every whole degree, whatever `--step` is, but don't change its verdict.
-- The strips' own search may miss a very brief crossing, of zero or of the water, since a pass needs clipping's answer too.
-- An opening is from 0 to 25 m up and within half the ship's breadth, ends included. Its name is one word, and may repeat. It's taken to be on both sides, whatever its sign.
-- An opening's angle is the least heel from upright at which it touches the balanced waterline, however briefly, and is 0 if it's already under. It's dry if it doesn't by 80°. The least of these is her flooding angle. Each method goes by its own waterlines, and a ship that capsizes still has her angles.
-- Those angles are found to a millionth of a degree, erring against the load, so an opening that touches at exactly 45° has flooded her by 45°. Being within a hundred-billionth of a metre of the water counts as touching, so one that only just grazes it can be a few ten-thousandths of a degree early.
-- If every opening is dry, `flooding-angle` is taken as 80 and no other limit is affected. That limit is refused in a plan with no opening.
-- `gz` at or beyond the flooding angle is missed, with no figure, and so is an `area` that begins there or beyond. An `area` that runs past it is the lesser of the area up to it and the whole area named. `draft`, `list`, `gm` and `vanishing-angle` keep their figures.
-- She floods at rest if her flooding angle is no more than the angle that she rests at, each as it was found. Then no limit has a figure.
 - A row of the curve is marked as flooded from the lesser of the two methods' flooding angles.
-- `compare` gives the widest gap between the flooding angles, and the first load that has it, over the loads afloat by both methods and with dry as 80°. That never changes its exit code.
+- With openings, `compare` gives the widest gap between the flooding angles, and the first load that has it, over the loads afloat by both methods and with dry as 80°. That never changes its exit code.

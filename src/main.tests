@@ -6,6 +6,7 @@ import ./helpers { barge_plan }
 pub const coaster_plan: Str = embed "../plans/coaster.plan"
 pub const coaster_slack: Str = embed "../plans/coaster-slack.plan"
 pub const coaster_openings: Str = embed "../plans/coaster-openings.plan"
+const readme: Str = embed "../README.md"
 const barge_report: Str = embed "../test/barge.out"
 const coaster_openings_report: Str = embed "../test/coaster-openings.out"
 
@@ -35,6 +36,15 @@ pub fn has_line(outcome: CommandResult, wanted: Str) -> Bool {
 
 test "the barge's whole report" with scenarios {
   expect run_on(barge_plan) == CommandResult { stdout: barge_report }
+}
+
+test "the README's example runs as it's shown" with scenarios {
+  shown: List<Text> = [
+    "out/righting check plans/barge.plan --step 10\n",
+    barge_plan,
+    run_on(barge_plan, "check plan --step 10").stdout,
+  ]
+  for block in shown { expect readme.contains("```\n{block}```") }
 }
 
 test "the coaster's sample plan passes" with scenarios {
