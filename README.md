@@ -159,6 +159,6 @@ These rules hold for every run that finishes without a panic, for the plan as it
 - The sum of the weights, the waterline and the curve are tested against [the barge worked by hand](docs/barge-by-hand.md). Clipping matches it to a billionth of a metre at every degree, from light ship to nearly awash, and ever thinner strips close in on clipping for both ships.
 - The searches for the list, peak, vanishing and flooding angles rely on bounds on how far a curve can stray between two angles, and both hulls are tested against those. The strips can break such a bound, the more so the fewer they are, and then miss a brief loss of the lever or touch of the water. But a pass always needs clipping's answer too.
 - Tests show that floating point's error is far below the half a millionth that's allowed for it, and that an overloaded ship sinks however her cargo is split.
-- Every millimetre of every tank table is tested against the tank's shape. The further checks on Rust's answers are only tested too.
+- Every millimetre of every tank table is tested against the tank's shape. The program makes further checks on every call to Rust, and that those catch a wrong answer is only tested.
 
 [NOTES.md](NOTES.md) lists those checks, and the other fine rules. To run the proofs and the tests, use `stet prove` and `stet test --scripts`.

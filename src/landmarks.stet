@@ -111,7 +111,7 @@ fn largest_lever(points: [Sample]) -> F64 {
 }
 
 // How far a lever can stray, in metres, from the straight line between two angles. These figures
-// come from the hulls, and curve.tests holds every ship to them.
+// come from the hulls, and landmarks.tests holds every ship to them.
 fn most_stray(from_degrees: F64, to_degrees: F64) -> F64 {
   width = (to_degrees - from_degrees).to_radians()
 
